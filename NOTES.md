@@ -1,0 +1,25 @@
+# Notes
+
+## Open questions about the spec
+- **Which clock do schedules follow?** We chose Estonian time, with summer time. A run at a time
+  that the clocks skip begins an hour later, and one at a time that they repeat begins only the
+  first time.
+- **Does a run carry a value that arrives in the very minute that it begins?** We chose no, since
+  that isn't "before it began". The same goes for a correction that's made in that minute.
+- **Which of two values that land in one minute stays?** Nobody can know, so we assume the older,
+  and report it as an overwrite.
+- **Who approves a copy, and what does that allow?** We chose coordinators. Only an approved copy
+  may be copied from. Approval stays when the copy's target or transfers change.
+- **May copies feed each other in a loop?** We chose yes, since the spec only protects the source,
+  and coordinators should see the harm. An old value can go round a loop for ever, so a correction
+  that a copy doesn't hold for good within 52 weeks is reported as never settling.
+
+## Rules that must always hold
+1. A transfer carries only what had arrived before it began.
+2. Arrival times are exact to the minute, even when the clocks change.
+3. Every approved copy traces back to its field's one authoritative source.
+4. No transfer writes over the source.
+5. A copy is never called fresh enough if a correction could leave it wrong for longer than its
+   target.
+6. Coordinators are told of every transfer that would land an old value after a newer one.
+7. A steward changes only their own agency's entries, and can't approve them.
