@@ -1,0 +1,49 @@
+// Who is calling, and which rows they may reach. A statement takes each table from one of these
+// functions, so a handler can't forget the rule.
+
+import json { Json }
+import keys
+import sql { Row }
+import server/auth
+import server/http { Staff }
+import server/row_ids
+import server/tables
+
+// ## Callers
+
+// In order of rank, since the library knows a role by its number.
+pub type Role = steward | coordinator
+pub Role is Json
+pub Role is Row
+
+pub type Coordinator = Staff<Text>
+
+// The first coordinator, whose token is a setting.
+const admin_id: Str = "1"
+
+pub fn sign_in(request: http.SignInRequest, admin_token: keys.Key) -> auth.SignIn<Text> {
+  proof = auth.verify_key("ADMIN_TOKEN", request.bearer(), admin_token) catch e {
+    return auth.key_unavailable(e)
+  }
+
+  auth.by_proof_lookup(proof, _ => :found(copy admin_id, Int(Role.coordinator)))
+}
+
+// ## Tables
+
+pub type Agencies {}
+
+Agencies is tables.Shared {
+  name = "agency"
+  fixed = ["code"]
+}
+
+pub Agencies is row_ids.Table {
+  fn column() -> row_ids.Column { Agencies.whole().ids_in("code") }
+}
+
+pub fn agencies() -> sql.Rows<Agencies> { Agencies.rows().read_only() }
+
+pub fn agencies_to_manage(_: Coordinator) -> sql.Writable<Agencies, sql.Everyone> {
+  Agencies.rows()
+}
