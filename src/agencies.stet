@@ -31,3 +31,9 @@ fn add_agency(coordinator: Coordinator, edit tx: Tx, new: NewAgency) -> Created<
 
   Created(added else fail error.conflict("another agency has that code", code: "code_taken"))
 }
+
+pub fn check_exists(edit tx: Tx, code: Code) {
+  if tx.one<Text>("select code from {access.agencies()} where code = {code}") is none {
+    fail error.not_found("no agency has that code")
+  }
+}

@@ -14,5 +14,18 @@ pub Migrations is db.Schema {
     db.app_id("91c3877ebfd86c17"),
     idempotency_sql.create_table,
     db.step("create_agency", "create table agency (code text primary key, name text not null)"),
+    db.step(
+      "create_account",
+      """
+        create table account (
+          id bigserial primary key,
+          name text not null,
+          role text not null,
+          agency text references agency,
+          token_hash bytea unique,
+          constraint only_stewards_have_an_agency check ((role = 'steward') = (agency is not null)));
+        insert into account (name, role) values ('admin', 'coordinator')
+        """,
+    ),
   ]
 }

@@ -12,9 +12,11 @@ import server/http
 import ./access { Role }
 import ./agencies
 import ./database
+import ./accounts
 
 fn add_routes(edit router: http.Router<Text>) {
   agencies.add_routes(edit router)
+  accounts.add_routes(edit router)
   router.health("/healthz", () => true)
 }
 
