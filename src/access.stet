@@ -1,13 +1,16 @@
 // Who is calling, and which rows they may reach. A statement takes each table from one of these
 // functions, so a handler can't forget the rule.
 
+import error
 import json { Json }
 import keys
 import sql { Row }
 import server/auth
-import server/http { Staff }
+import server/db { Tx }
+import server/http { SignedIn, Staff }
 import server/row_ids
 import server/tables
+import server/verbs
 
 // ## Callers
 
@@ -39,7 +42,38 @@ pub fn sign_in(request: http.SignInRequest, admin_token: keys.Key) -> auth.SignI
   })
 }
 
+// A caller who wants to change an agency's entries.
+pub check Editor { role: Role, agency: Text? }
+
+data Account is Row { id: Int, role: Role, agency: Text? }
+
+pub Editor is verbs.Caller<Text> {
+  checks = ["account"]
+  fn admit(take by: SignedIn<Text>, _given: (), edit tx: Tx) -> Editor {
+    id = by.id.to_int() else panic("sign_in only gives numbers as ids")
+    account = tx.find<Account>(Accounts.rows(), id) else fail error.forbidden()
+    Editor { role: account.role, agency: account.agency }
+  }
+}
+
+// Permission to change one agency's entries.
+pub check Mandate { agency: Text }
+
+pub fn Editor.act_for(self, agency: Str) -> Mandate {
+  claim succeeds == (@role is :coordinator or (@agency is some(own) and own == agency))
+  claim if succeeds { result.agency == agency }
+
+  is_allowed = match @role {
+    :coordinator => true
+    :steward => @agency is some(own) and own == agency
+  }
+
+  if not is_allowed { fail error.forbidden("that belongs to another agency") }
+  Mandate { agency }
+}
+
 // ## Tables
+// Anyone who is signed in may read everything but the accounts.
 
 pub type Accounts {}
 
@@ -65,4 +99,21 @@ pub fn agencies() -> sql.Rows<Agencies> { Agencies.rows().read_only() }
 
 pub fn agencies_to_manage(_: Coordinator) -> sql.Writable<Agencies, sql.Everyone> {
   Agencies.rows()
+}
+
+pub type Fields {}
+
+Fields is tables.Shared {
+  name = "field"
+  fixed = ["code", "source"]
+}
+
+pub Fields is row_ids.Table {
+  fn column() -> row_ids.Column { Fields.whole().ids_in("code") }
+}
+
+pub fn fields() -> sql.Rows<Fields> { Fields.rows().read_only() }
+
+pub fn fields_of(mandate: Mandate) -> sql.Writable<Fields, sql.Everyone> {
+  Fields.rows().restrict_to("source = {mandate.agency}")
 }

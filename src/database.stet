@@ -27,5 +27,15 @@ pub Migrations is db.Schema {
         insert into account (name, role) values ('admin', 'coordinator')
         """,
     ),
+    db.step(
+      "create_field",
+      """
+        create table field (
+          code text primary key,
+          name text not null,
+          source text not null references agency);
+        create index field_by_source on field (source)
+        """,
+    ),
   ]
 }

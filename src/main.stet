@@ -12,11 +12,13 @@ import server/http
 import ./access { Role }
 import ./agencies
 import ./database
+import ./fields
 import ./accounts
 
 fn add_routes(edit router: http.Router<Text>) {
   agencies.add_routes(edit router)
   accounts.add_routes(edit router)
+  fields.add_routes(edit router)
   router.health("/healthz", () => true)
 }
 

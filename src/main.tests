@@ -1,6 +1,7 @@
 // These tests run the real server beside an empty database, on a simulated network and clock.
 import json
 import keys { FakeKeys }
+import tasks
 import server/db { Schema }
 import server/scenarios { Reply, TestClient, anonymous, as_user }
 import server/test_db
@@ -81,5 +82,37 @@ test "a steward belongs to an agency, and a coordinator to none" {
     ] {
       expect admin().post("/accounts", body).status() == status
     }
+  })
+}
+
+// ## Fields
+
+fn add_field(steward: TestClient, source: Str, code: Str = "address") -> Reply {
+  body = json.object().put("code", code).put("name", "Business address").put("source", source)
+  steward.post("/fields", body.finish())
+}
+
+test "only an agency's steward or a coordinator registers it as a source, or removes its field" {
+  with_server(() => {
+    (business, tax) = (join("business"), join("tax"))
+    expect add_field(tax, "business").status() == 403
+    expect add_field(admin(), "navy").status() == 404
+    expect add_field(business, "business").status() == 201
+    expect add_field(admin(), "tax", "debt").status() == 201
+    expect tax.get("/fields/address").text_at("source") == "business"
+
+    expect tax.delete("/fields/address").status() == 403
+    expect business.delete("/fields/address").status() == 204
+    expect tax.get("/fields/address").status() == 404
+    expect tax.get("/fields").int_at("items.size") == 1
+  })
+}
+
+test "when two agencies claim a field at once, only one becomes its source" {
+  with_server(() => {
+    codes: List<Text> = ["business", "tax"]
+    stewards = codes.map(code => join(code))
+    statuses = tasks.map_index(2, i => add_field(stewards[i], codes[i]).status())
+    expect statuses.sorted() == [201, 409]
   })
 }
