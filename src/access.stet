@@ -117,3 +117,16 @@ pub fn fields() -> sql.Rows<Fields> { Fields.rows().read_only() }
 pub fn fields_of(mandate: Mandate) -> sql.Writable<Fields, sql.Everyone> {
   Fields.rows().restrict_to("source = {mandate.agency}")
 }
+
+pub type Copies {}
+
+Copies is tables.Shared {
+  name = "field_copy"
+  fixed = ["field", "agency"]
+}
+
+pub fn copies(field: Str) -> sql.Rows<Copies> { Copies.rows().where("field = {field}").read_only() }
+
+pub fn copies_of(mandate: Mandate) -> sql.Writable<Copies, sql.Everyone> {
+  Copies.rows().restrict_to("agency = {mandate.agency}")
+}

@@ -1,5 +1,6 @@
 // The tables. `stet test` checks every statement in the program against them.
 import server/db
+import server/db_rules
 import server/idempotency_sql
 
 pub type Migrations {}
@@ -36,6 +37,21 @@ pub Migrations is db.Schema {
           source text not null references agency);
         create index field_by_source on field (source)
         """,
+    ),
+    db.step(
+      "create_field_copy",
+      """
+        create table field_copy (
+          field text not null references field,
+          agency text not null references agency,
+          target_minutes integer not null,
+          primary key (field, agency))
+        """,
+    ),
+    db_rules.always(
+      "source_holds_no_copy",
+      "field",
+      "not exists (select 1 from field_copy c where c.field = field.code and c.agency = field.source)",
     ),
   ]
 }

@@ -52,5 +52,9 @@ fn add_field(editor: Editor, edit tx: Tx, new: NewField) -> Created<Field> {
 
 fn remove_field(editor: Editor, edit tx: Tx, field: Code) {
   own = access.fields_of(editor.act_for(find(edit tx, field).source))
+  if tx.one<Text>("select agency from {access.copies(field)} limit 1") is not none {
+    fail error.conflict("agencies still hold copies of that field", code: "still_copied")
+  }
+
   tx.must_change("delete from {own} where code = {field}")
 }

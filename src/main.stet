@@ -12,6 +12,7 @@ import server/http
 import ./access { Role }
 import ./agencies
 import ./database
+import ./copies
 import ./fields
 import ./accounts
 
@@ -19,6 +20,7 @@ fn add_routes(edit router: http.Router<Text>) {
   agencies.add_routes(edit router)
   accounts.add_routes(edit router)
   fields.add_routes(edit router)
+  copies.add_routes(edit router)
   router.health("/healthz", () => true)
 }
 

@@ -116,3 +116,43 @@ test "when two agencies claim a field at once, only one becomes its source" {
     expect statuses.sorted() == [201, 409]
   })
 }
+
+// ## Copies
+
+fn put_copy(steward: TestClient, agency: Str, target: Int = 1440) -> Reply {
+  steward.put(
+    "/fields/address/copies/{agency}",
+    json.object().put("target_minutes", target).finish(),
+  )
+}
+
+// Adds the agency "business" as the source of "address", and returns its steward.
+fn join_as_source() -> TestClient {
+  business = join("business")
+  expect add_field(business, "business").status() == 201
+  business
+}
+
+test "a steward says how fresh their own copy must be, and nobody else's" {
+  with_server(() => {
+    (business, tax) = (join_as_source(), join("tax"))
+    expect put_copy(business, "tax").status() == 403
+    for target in [0, 52 * 7 * 1440 + 1] { expect put_copy(tax, "tax", target).status() == 400 }
+    expect put_copy(tax, "tax", 60).status() == 200
+    expect put_copy(tax, "tax", 90).int_at("target_minutes") == 90
+    expect business.get("/fields/address/copies").int_at("items.0.target_minutes") == 90
+
+    expect business.delete("/fields/address/copies/tax").status() == 403
+    expect tax.delete("/fields/address/copies/tax").status() == 204
+    expect tax.delete("/fields/address/copies/tax").status() == 404
+  })
+}
+
+test "a source holds no copy, and stays while it has copies" {
+  with_server(() => {
+    (business, tax) = (join_as_source(), join("tax"))
+    expect is_conflict(put_copy(business, "business"), "writes_to_source")
+    _ = put_copy(tax, "tax")
+    expect is_conflict(business.delete("/fields/address"), "still_copied")
+  })
+}

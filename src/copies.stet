@@ -1,0 +1,59 @@
+// Each agency's copy of a field, and how fresh it has to be.
+import error
+import json { Json }
+import sql { Row }
+import server/db { Page, Tx }
+import server/http { SignedIn }
+import server/row
+import server/row_ids
+import server/verbs { Verbs }
+import ./access { Editor }
+import ./agencies
+import ./fields
+import ./inputs { Code, Paging }
+
+pub fn add_routes(edit router: http.Router<Text>) {
+  router.query("GET /fields/:field/copies", list_copies)
+  router.change("PUT /fields/:field/copies/:agency", put_copy, key: :ignored)
+  router.change("DELETE /fields/:field/copies/:agency", remove_copy)
+}
+
+const max_copies_per_field = 1000
+
+// The longest that a correction may take to reach a copy for good, which is 52 weeks at most.
+pub type TargetMinutes = Int where 1 <= it <= 52 * 7 * 24 * 60
+
+pub data FieldCopy is Json, Row { agency: Code, target_minutes: TargetMinutes }
+pub FieldCopy is row_ids.Searchable { skip agency }  // A reply only repeats it from the path.
+
+fn list_copies(_: SignedIn<Text>, edit tx: Tx, field: Code, paging: Paging) -> Page<FieldCopy> {
+  _ = fields.find(edit tx, field)
+  tx.page<FieldCopy>(access.copies(field), "agency", paging.page())
+}
+
+data Target is Json { target_minutes: TargetMinutes }
+
+// Registers the copy, or changes its target.
+fn put_copy(editor: Editor, edit tx: Tx, field: Code, agency: Code, target: Target) -> FieldCopy {
+  own = access.copies_of(editor.act_for(agency))
+  agencies.check_exists(edit tx, agency)
+  if fields.find(edit tx, field).source == agency {
+    fail error.conflict("a field's source can't also hold a copy of it", code: "writes_to_source")
+  }
+
+  others = tx.one<Int>("select count(*) from {access.copies(field)} where agency <> {agency}")
+  if row.required(others) >= max_copies_per_field {
+    fail error.conflict("a field may have {max_copies_per_field} copies", code: "over_quota")
+  }
+
+  row.required(tx.execute_one<FieldCopy>("""
+    insert into {own} (field, agency, target_minutes)
+    values ({field}, {agency}, {target.target_minutes})
+    on conflict (field, agency) do update set target_minutes = excluded.target_minutes
+    returning *
+    """))
+}
+
+fn remove_copy(editor: Editor, edit tx: Tx, field: Code, agency: Code) {
+  tx.must_change("delete from {access.copies_of(editor.act_for(agency))} where field = {field}")
+}
