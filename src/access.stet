@@ -130,3 +130,23 @@ pub fn copies(field: Str) -> sql.Rows<Copies> { Copies.rows().where("field = {fi
 pub fn copies_of(mandate: Mandate) -> sql.Writable<Copies, sql.Everyone> {
   Copies.rows().restrict_to("agency = {mandate.agency}")
 }
+
+pub type Transfers {}
+
+Transfers is tables.Shared {
+  name = "transfer"
+  fixed = ["field", "sender", "receiver"]
+}
+
+pub Transfers is row_ids.Table {
+  Key = Int
+  fn column() -> row_ids.Column { Transfers.whole().ids_in("id") }
+}
+
+pub fn transfers(field: Str) -> sql.Rows<Transfers> {
+  Transfers.rows().where("field = {field}").read_only()
+}
+
+pub fn transfers_to(mandate: Mandate) -> sql.Writable<Transfers, sql.Everyone> {
+  Transfers.rows().restrict_to("receiver = {mandate.agency}")
+}

@@ -53,5 +53,20 @@ pub Migrations is db.Schema {
       "field",
       "not exists (select 1 from field_copy c where c.field = field.code and c.agency = field.source)",
     ),
+    // A transfer can only write to a copy, and by the rule above that's never the source.
+    db.step(
+      "create_transfer",
+      """
+        create table transfer (
+          id bigserial primary key,
+          field text not null,
+          sender text not null references agency,
+          receiver text not null check (receiver <> sender),
+          schedule text[] not null,
+          duration_minutes integer not null,
+          foreign key (field, receiver) references field_copy on delete cascade);
+        create index transfer_by_field on transfer (field, id)
+        """,
+    ),
   ]
 }

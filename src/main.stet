@@ -12,6 +12,7 @@ import server/http
 import ./access { Role }
 import ./agencies
 import ./database
+import ./transfers
 import ./copies
 import ./fields
 import ./accounts
@@ -21,6 +22,7 @@ fn add_routes(edit router: http.Router<Text>) {
   accounts.add_routes(edit router)
   fields.add_routes(edit router)
   copies.add_routes(edit router)
+  transfers.add_routes(edit router)
   router.health("/healthz", () => true)
 }
 
@@ -34,7 +36,8 @@ fn main() {
     fail config.invalid("ADMIN_TOKEN", "it's under 16 bytes, so it could be guessed")
   }
 
-  http_config = http.Config { max_body: 65_536, staff_role: Int(Role.coordinator) }
+  // A body has room for a schedule that names every minute of the week.
+  http_config = http.Config { max_body: 262_144, staff_role: Int(Role.coordinator) }
 
   // Check the settings first, since a migration can't be undone.
   http_config.validate(host)

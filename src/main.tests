@@ -2,7 +2,7 @@
 import json
 import keys { FakeKeys }
 import tasks
-import server/db { Schema }
+import server/db { Db, Schema }
 import server/scenarios { Reply, TestClient, anonymous, as_user }
 import server/test_db
 
@@ -154,5 +154,91 @@ test "a source holds no copy, and stays while it has copies" {
     expect is_conflict(put_copy(business, "business"), "writes_to_source")
     _ = put_copy(tax, "tax")
     expect is_conflict(business.delete("/fields/address"), "still_copied")
+  })
+}
+
+// ## Transfers
+
+fn add_transfer(
+  steward: TestClient,
+  sender: Str,
+  receiver: Str,
+  schedule: [Str] = ["mon 12:00"],
+  duration: Int = 30,
+) -> Reply {
+  body = json.object()
+    .put("sender", sender)
+    .put("receiver", receiver)
+    .put("schedule", schedule.map(due => "{due}"))
+    .put("duration_minutes", duration)
+  steward.post("/fields/address/transfers", body.finish())
+}
+
+// Adds an agency that holds a copy of "address", and returns its steward.
+fn join_with_copy(agency: Str, target: Int = 1440) -> TestClient {
+  steward = join(agency)
+  expect put_copy(steward, agency, target).status() == 200
+  steward
+}
+
+test "only the receiver's steward adds, reschedules and removes a transfer" {
+  with_server(() => {
+    (business, tax) = (join_as_source(), join_with_copy("tax"))
+    expect add_transfer(business, "business", "tax").status() == 403
+    id = add_transfer(tax, "business", "tax").int_at("id")
+    path = "/fields/address/transfers/{id}"
+
+    timing = `{"schedule":["tue 01:00","fri 23:59"],"duration_minutes":5}`
+    expect business.put(path, timing).status() == 403
+    expect tax.put(path, timing).status() == 200
+    listed = business.get("/fields/address/transfers")
+    expect listed.json_at("items.0.schedule") == `["tue 01:00","fri 23:59"]`
+    expect listed.int_at("items.0.duration_minutes") == 5
+
+    expect business.delete(path).status() == 403
+    expect tax.delete("/fields/debt/transfers/{id}").status() == 404
+    expect tax.delete(path).status() == 204
+  })
+}
+
+test "a transfer needs a schedule, a duration and two holders of the field" {
+  with_server(() => {
+    (_, tax, police) = (join_as_source(), join_with_copy("tax"), join("police"))
+    expect add_transfer(tax, "business", "tax", []).status() == 400
+    expect add_transfer(tax, "business", "tax", ["mon 24:00"]).status() == 400
+    expect add_transfer(tax, "business", "tax", ["mon 01:00", "mon 01:00"]).status() == 400
+    expect add_transfer(tax, "business", "tax", duration: 0).status() == 400
+    expect add_transfer(tax, "tax", "tax").status() == 400
+    expect is_conflict(add_transfer(tax, "police", "tax"), "no_copy")
+    expect is_conflict(add_transfer(police, "business", "police"), "no_copy")
+  })
+}
+
+test "no transfer writes over the source, whoever asks" {
+  with_server(() => {
+    (business, _) = (join_as_source(), join_with_copy("tax"))
+    for caller in [business, admin()] {
+      expect is_conflict(add_transfer(caller, "tax", "business"), "writes_to_source")
+    }
+
+    // The database refuses too, with or without a copy to write to.
+    with db.Pool = db.new_pool(), Db = test_db.of_scene() {
+      expect db.execute("insert into field_copy values ('address', 'business', 60)") fails _
+      expect db.execute(
+        "insert into transfer values (9, 'address', 'tax', 'business', '\{}', 1)"
+      ) fails _
+      expect db.execute("update field set source = 'tax'") fails _
+      expect db.execute("insert into transfer values (9, 'address', 'business', 'tax', '\{}', 1)")
+        == 1
+    }
+  })
+}
+
+test "a retry doesn't add a transfer twice, even if a reply is lost" {
+  with_server(() => {
+    (_, tax) = (join_as_source(), join_with_copy("tax").with_header("idempotency-key", "k"))
+    _ = simulate(only: [:lost_reply], () => add_transfer(tax, "business", "tax"))
+    expect add_transfer(tax, "business", "tax").status() == 201
+    expect tax.get("/fields/address/transfers").int_at("items.size") == 1
   })
 }
