@@ -131,6 +131,8 @@ pub fn copies_of(mandate: Mandate) -> sql.Writable<Copies, sql.Everyone> {
   Copies.rows().restrict_to("agency = {mandate.agency}")
 }
 
+pub fn copies_to_approve(_: Coordinator) -> sql.Writable<Copies, sql.Everyone> { Copies.rows() }
+
 pub type Transfers {}
 
 Transfers is tables.Shared {

@@ -1,4 +1,4 @@
-// Each agency's copy of a field, and how fresh it has to be.
+// Each agency's copy of a field, how fresh it has to be, and whether it's approved.
 import error
 import json { Json }
 import sql { Row }
@@ -7,15 +7,18 @@ import server/http { SignedIn }
 import server/row
 import server/row_ids
 import server/verbs { Verbs }
-import ./access { Editor }
+import ./access { Coordinator, Editor }
 import ./agencies
 import ./fields
 import ./inputs { Code, Paging }
+import ./network
 
 pub fn add_routes(edit router: http.Router<Text>) {
   router.query("GET /fields/:field/copies", list_copies)
   router.change("PUT /fields/:field/copies/:agency", put_copy, key: :ignored)
   router.change("DELETE /fields/:field/copies/:agency", remove_copy)
+  router.change("PUT /fields/:field/copies/:agency/approval", approve)
+  router.change("DELETE /fields/:field/copies/:agency/approval", withdraw_approval)
 }
 
 const max_copies_per_field = 1000
@@ -23,7 +26,7 @@ const max_copies_per_field = 1000
 // The longest that a correction may take to reach a copy for good, which is 52 weeks at most.
 pub type TargetMinutes = Int where 1 <= it <= 52 * 7 * 24 * 60
 
-pub data FieldCopy is Json, Row { agency: Code, target_minutes: TargetMinutes }
+pub data FieldCopy is Json, Row { agency: Code, target_minutes: TargetMinutes, is_approved: Bool }
 pub FieldCopy is row_ids.Searchable { skip agency }  // A reply only repeats it from the path.
 
 fn list_copies(_: SignedIn<Text>, edit tx: Tx, field: Code, paging: Paging) -> Page<FieldCopy> {
@@ -37,9 +40,7 @@ data Target is Json { target_minutes: TargetMinutes }
 fn put_copy(editor: Editor, edit tx: Tx, field: Code, agency: Code, target: Target) -> FieldCopy {
   own = access.copies_of(editor.act_for(agency))
   agencies.check_exists(edit tx, agency)
-  if fields.find(edit tx, field).source == agency {
-    fail error.conflict("a field's source can't also hold a copy of it", code: "writes_to_source")
-  }
+  if fields.find(edit tx, field).source == agency { fail network.writes_to_source() }
 
   others = tx.one<Int>("select count(*) from {access.copies(field)} where agency <> {agency}")
   if row.required(others) >= max_copies_per_field {
@@ -54,6 +55,30 @@ fn put_copy(editor: Editor, edit tx: Tx, field: Code, agency: Code, target: Targ
     """))
 }
 
+// The transfers that fill it go too.
 fn remove_copy(editor: Editor, edit tx: Tx, field: Code, agency: Code) {
   tx.must_change("delete from {access.copies_of(editor.act_for(agency))} where field = {field}")
+  network.check_lineage(edit tx, field)
+}
+
+fn approve(coordinator: Coordinator, edit tx: Tx, field: Code, agency: Code) {
+  set_approval(coordinator, edit tx, field, agency, true)
+}
+
+fn withdraw_approval(coordinator: Coordinator, edit tx: Tx, field: Code, agency: Code) {
+  set_approval(coordinator, edit tx, field, agency, false)
+}
+
+fn set_approval(
+  coordinator: Coordinator,
+  edit tx: Tx,
+  field: Code,
+  agency: Code,
+  is_approved: Bool,
+) {
+  tx.must_change("""
+    update {access.copies_to_approve(coordinator)} set is_approved = {is_approved}
+    where field = {field} and agency = {agency}
+    """)
+  network.check_lineage(edit tx, field)
 }

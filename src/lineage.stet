@@ -1,7 +1,8 @@
 // Where one field's copies may get their values from.
+import sql { Row }
 
 // The two ends of a transfer.
-pub data Link { sender: Text, receiver: Text }
+pub data Link is Row { sender: Text, receiver: Text }
 
 pub type Breach = writes_to_source | unapproved_sender | untraced_copy
 

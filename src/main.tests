@@ -242,3 +242,81 @@ test "a retry doesn't add a transfer twice, even if a reply is lost" {
     expect tax.get("/fields/address/transfers").int_at("items.size") == 1
   })
 }
+
+// ## Approval
+
+fn approve(agency: Str) -> Reply { admin().put("/fields/address/copies/{agency}/approval", "") }
+fn withdraw(agency: Str) -> Reply { admin().delete("/fields/address/copies/{agency}/approval") }
+fn remove_transfer(id: Int) -> Reply { admin().delete("/fields/address/transfers/{id}") }
+
+// Adds a transfer, approves the copy that it fills, and returns the transfer's id.
+fn connect(sender: Str, receiver: Str, schedule: [Str] = ["mon 12:00"], duration: Int = 30) -> Int {
+  id = add_transfer(admin(), sender, receiver, schedule, duration).int_at("id")
+  expect approve(receiver).status() == 204
+  id
+}
+
+test "a coordinator approves a copy once it traces back, and only then may it be copied" {
+  with_server(() => {
+    (_, tax, police) = (join_as_source(), join_with_copy("tax"), join_with_copy("police"))
+    expect is_conflict(approve("tax"), "untraced_copy")
+    expect approve("navy").status() == 404
+
+    _ = add_transfer(tax, "business", "tax")
+    expect is_conflict(add_transfer(police, "tax", "police"), "unapproved_sender")
+    expect tax.put("/fields/address/copies/tax/approval", "").status() == 403
+    expect tax.put("/fields/address/copies/tax", `{"target_minutes":5,"is_approved":true}`).status()
+      == 400
+
+    expect approve("tax").status() == 204
+    expect add_transfer(police, "tax", "police").status() == 201
+    expect put_copy(tax, "tax", 5).json_at("is_approved") == "true"
+  })
+}
+
+test "nothing can be removed that an approved copy depends on" {
+  with_server(() => {
+    (_, tax, police) = (join_as_source(), join_with_copy("tax"), join_with_copy("police"))
+    from_source = connect("business", "tax")
+    _ = connect("tax", "police")
+    back = connect("police", "tax")
+
+    // This would leave two copies that only fill each other.
+    expect is_conflict(remove_transfer(from_source), "untraced_copy")
+    expect is_conflict(withdraw("tax"), "unapproved_sender")
+    expect is_conflict(tax.delete("/fields/address/copies/tax"), "unapproved_sender")
+    with db.Pool = db.new_pool(), Db = test_db.of_scene() {
+      expect db.execute("delete from transfer where id = {from_source}") fails _
+    }
+
+    expect remove_transfer(back).status() == 204
+    expect police.delete("/fields/address/copies/police").status() == 204
+    expect withdraw("tax").status() == 204
+    expect remove_transfer(from_source).status() == 204
+    expect tax.get("/fields/address/transfers").int_at("items.size") == 0
+  })
+}
+
+test "when a copy's two transfers are removed at once, one stays" {
+  with_server(() => {
+    _ = (join_as_source(), join_with_copy("tax"))
+    ids = [connect("business", "tax"), connect("business", "tax")]
+    expect tasks.map_index(2, i => remove_transfer(ids[i]).status()).sorted() == [204, 409]
+  })
+}
+
+test "a copy isn't approved while its last transfer is removed, or copied while it's withdrawn" {
+  with_server(() => {
+    (_, tax, police) = (join_as_source(), join_with_copy("tax"), join_with_copy("police"))
+    id = add_transfer(tax, "business", "tax").int_at("id")
+    first = tasks.map_index(2, i => if i == 0 { approve("tax") } else { remove_transfer(id) })
+    expect first.map(reply => reply.status()).sorted() == [204, 409]
+
+    _ = connect("business", "tax")
+    second = tasks.map_index(2, i => {
+      if i == 0 { withdraw("tax") } else { add_transfer(police, "tax", "police") }
+    })
+
+    expect second.count(reply => is_conflict(reply, "unapproved_sender")) == 1
+  })
+}

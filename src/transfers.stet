@@ -11,6 +11,7 @@ import ./access { Editor, Transfers }
 import ./calendar { WeeklyTime, week }
 import ./fields
 import ./inputs { Code, Paging }
+import ./network
 
 pub fn add_routes(edit router: http.Router<Text>) {
   router.query("GET /fields/:field/transfers", list_transfers)
@@ -52,9 +53,7 @@ data NewTransfer is Json {
 fn add_transfer(editor: Editor, edit tx: Tx, field: Code, new: NewTransfer) -> Created<Transfer> {
   own = access.transfers_to(editor.act_for(new.receiver))
   source = fields.find(edit tx, field).source
-  if new.receiver == source {
-    fail error.conflict("no transfer may write over a field's source", code: "writes_to_source")
-  }
+  if new.receiver == source { fail network.writes_to_source() }
 
   error.check(new.sender != new.receiver, "a copy can't be filled from itself")
   check_has_copy(edit tx, field, new.receiver)
@@ -67,6 +66,7 @@ fn add_transfer(editor: Editor, edit tx: Tx, field: Code, new: NewTransfer) -> C
     """))
 
   check_quotas(edit tx, field)
+  network.check_lineage(edit tx, field)
   Created(added)
 }
 
@@ -87,6 +87,7 @@ fn reschedule(editor: Editor, edit tx: Tx, field: Code, id: Int, timing: Timing)
 fn remove_transfer(editor: Editor, edit tx: Tx, field: Code, id: Int) {
   own = access.transfers_to(editor.act_for(receiver_of(edit tx, field, id)))
   tx.must_change("delete from {own} where id = {id}")
+  network.check_lineage(edit tx, field)
 }
 
 fn receiver_of(edit tx: Tx, field: Code, id: Int) -> Text {
