@@ -48,6 +48,8 @@ pub fn Spread.land_all(edit self, take runs: List<Run>) {
   }
 }
 
+pub fn Spread.into_histories(take self) -> List<History> { take @histories }
+
 fn Spread.land(edit self, run: Run) {
   require run.lands >= @now
 

@@ -8,10 +8,11 @@ import server/row
 import server/row_ids { Id }
 import server/verbs { Verbs }
 import ./access { Editor, Transfers }
-import ./calendar { WeeklyTime, week }
+import ./calendar { WeeklyTime }
 import ./fields
 import ./inputs { Code, Paging }
 import ./network
+import ./timetable { DurationMinutes }
 
 pub fn add_routes(edit router: http.Router<Text>) {
   router.query("GET /fields/:field/transfers", list_transfers)
@@ -26,9 +27,6 @@ const max_weekly_runs_per_field = 25_000
 
 pub type Schedule = List<WeeklyTime>
   where not it.is_empty() and Set.of(it).size == it.size, "must have a time, and none twice"
-
-// How long after a run begins its value is in the receiver's copy.
-pub type DurationMinutes = Int where 1 <= it <= 4 * week
 
 pub data Transfer is Json, Row {
   id: Id<Transfers>,
