@@ -28,8 +28,10 @@ pub Time is FromText {
   }
 }
 
+pub fn now() -> Time { Time { minute: minute_of(Clock.now()) } }
+
 // Returns the minute that a moment falls in.
-pub fn minute_of(moment: Moment) -> Minute { moment.seconds() / 60 }
+fn minute_of(moment: Moment) -> Minute { moment.seconds() / 60 }
 
 fn moment_of(minute: Minute) -> Moment { Moment.from_seconds(minute * 60) }
 

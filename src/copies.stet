@@ -12,6 +12,7 @@ import ./agencies
 import ./fields
 import ./inputs { Code, Paging }
 import ./network
+import ./outlook { TargetMinutes }
 
 pub fn add_routes(edit router: http.Router<Text>) {
   router.query("GET /fields/:field/copies", list_copies)
@@ -22,9 +23,6 @@ pub fn add_routes(edit router: http.Router<Text>) {
 }
 
 const max_copies_per_field = 1000
-
-// The longest that a correction may take to reach a copy for good, which is 52 weeks at most.
-pub type TargetMinutes = Int where 1 <= it <= 52 * 7 * 24 * 60
 
 pub data FieldCopy is Json, Row { agency: Code, target_minutes: TargetMinutes, is_approved: Bool }
 pub FieldCopy is row_ids.Searchable { skip agency }  // A reply only repeats it from the path.

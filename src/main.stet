@@ -12,6 +12,7 @@ import server/http
 import ./access { Role }
 import ./agencies
 import ./database
+import ./forecasts
 import ./transfers
 import ./copies
 import ./fields
@@ -23,6 +24,7 @@ fn add_routes(edit router: http.Router<Text>) {
   fields.add_routes(edit router)
   copies.add_routes(edit router)
   transfers.add_routes(edit router)
+  forecasts.add_routes(edit router)
   router.health("/healthz", () => true)
 }
 

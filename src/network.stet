@@ -2,9 +2,43 @@
 import error
 import server/db { Tx }
 import ./access
+import ./copies { FieldCopy }
 import ./fields
 import ./inputs { Code }
 import ./lineage { Link }
+import ./spread { Route }
+import ./timetable { Service }
+import ./transfers { Transfer }
+
+pub data Network { field: Text, source: Text, copies: List<FieldCopy>, transfers: List<Transfer> }
+
+pub fn load(edit tx: Tx, field: Code) -> Network {
+  Network {
+    field,
+    source: fields.find(edit tx, field).source,
+    copies: tx.all<FieldCopy>("select * from {access.copies(field)} order by agency"),
+    transfers: tx.all<Transfer>("select * from {access.transfers(field)} order by id"),
+  }
+}
+
+// Returns the transfers in the same order, with each copy given by its position.
+pub fn Network.services(self) -> List<Service> {
+  var positions = Map<Text, Size>()
+  for at, held in @copies { positions[held.agency] = at }
+
+  @transfers.map(transfer => Service {
+    route: Route {
+      sender: if transfer.sender == @source { none } else { position(positions, transfer.sender) },
+      receiver: position(positions, transfer.receiver),
+    },
+    schedule: transfer.schedule,
+    duration: transfer.duration_minutes,
+  })
+}
+
+fn position(positions: Map<Text, Size>, agency: Str) -> Size {
+  positions.get(agency) else panic("each end of a transfer is the source or a copy")
+}
 
 // Fails, and so undoes the transaction, if its changes have broken a rule of lineage. Call it after
 // each change to a field's approvals, or to which transfers it has.
