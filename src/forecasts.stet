@@ -69,7 +69,7 @@ fn forecast(found: Network, corrected_at: Time) -> Forecast {
 }
 
 fn forecast_copy(found: Network, held: FieldCopy, ahead: Outlook) -> CopyForecast {
-  delay: Int? = if ahead.settles() { ahead.worst.minutes } else { none }
+  delay = ahead.delay_minutes()
   CopyForecast {
     agency: held.agency,
     is_approved: held.is_approved,

@@ -12,6 +12,7 @@ import server/http
 import ./access { Role }
 import ./agencies
 import ./database
+import ./findings
 import ./forecasts
 import ./transfers
 import ./copies
@@ -25,6 +26,7 @@ fn add_routes(edit router: http.Router<Text>) {
   copies.add_routes(edit router)
   transfers.add_routes(edit router)
   forecasts.add_routes(edit router)
+  findings.add_routes(edit router)
   router.health("/healthz", () => true)
 }
 

@@ -398,3 +398,61 @@ test "a correction never settles if the old value goes round a loop, or if nothi
     }
   })
 }
+
+// ## Findings
+
+test "a target that's only missed as the clocks go back is found" {
+  with_server(() => {
+    (_, tax) = (join_as_source(), join_with_copy("tax", 7 * 1440 + 30))
+    _ = connect("business", "tax", ["mon 12:00"], 30)
+    expect tax.get("/fields/address/findings?weeks=30").json_at("missed_targets") == "[]"
+
+    missed = tax.get("/fields/address/findings")
+    expect missed.int_at("missed_targets.0.worst_delay_minutes") == 7 * 1440 + 90
+    expect missed.text_at("missed_targets.0.corrected_at") == "2027-10-25T12:00:00+03:00"
+    expect forecast("2027-10-25T12:00:00+03:00").int_at("copies.0.delay_minutes") == 7 * 1440 + 90
+
+    _ = put_copy(tax, "tax", 7 * 1440 + 90)
+    expect tax.get("/fields/address/findings").json_at("missed_targets") == "[]"
+    for weeks in [0, 54] {
+      expect tax.get("/fields/address/findings?weeks={weeks}").status() == 400
+    }
+  })
+}
+
+test "an overwrite is found with a correction that shows it, until its transfer is removed" {
+  with_server(() => {
+    add_two_routes()
+    found = admin().get("/fields/address/findings?from=2027-06-02T09:00:00Z&weeks=4")
+    expect found.text_at("until") == "2027-06-30T12:00:00+03:00"
+    expect found.int_at("overwrites.size") == 1 and found.text_at("overwrites.0.agency") == "police"
+    expect found.int_at("overwrites.0.runs") == 5
+
+    shown = forecast(found.text_at("overwrites.0.corrected_at"))
+    expect shown.json_at("copies.0.overwrites.0.old_value")
+      == found.json_at("overwrites.0.old_value")
+
+    // The source's own transfers are never 7,300 minutes apart, so the slow route is to blame.
+    expect found.text_at("missed_targets.0.agency") == "police"
+    _ = remove_transfer(found.int_at("overwrites.0.old_value.transfer"))
+    mended = admin().get("/fields/address/findings")
+    expect mended.json_at("overwrites") == "[]" and mended.json_at("missed_targets") == "[]"
+  })
+}
+
+test "coordinators page through the findings of every field" {
+  with_server(() => {
+    add_loop()
+    _ = add_field(admin(), "tax", "debt")
+    expect add_steward("tax", "Mari").get("/findings").status() == 403
+
+    first = admin().get("/findings?limit=1&weeks=1")
+    expect first.int_at("items.0.missed_targets.size") == 2
+    expect first.json_at("items.0.missed_targets.1.worst_delay_minutes") == "null"
+    expect first.text_at("items.0.overwrites.0.old_value.sender") == "police"
+
+    second = admin().get("/findings?after={first.text_at("next")}")
+    expect second.int_at("items.size") == 1 and second.text_at("items.0.field") == "debt"
+    expect second.json_at("items.0.missed_targets") == "[]"
+  })
+}

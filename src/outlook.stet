@@ -18,8 +18,10 @@ pub data Outlook {
   overwrites: Map<Size, Overwrite>,
 }
 
-// Whether every correction ends up in the copy for good.
-pub fn Outlook.settles(self) -> Bool { @worst.minutes <= longest_delay }
+// Returns the worst delay, or none if some correction never settles in the copy.
+pub fn Outlook.delay_minutes(self) -> Int? {
+  if @worst.minutes <= longest_delay { @worst.minutes } else { none }
+}
 
 // Returns an Outlook for each of the network's copies, for corrections made in `from..until`.
 pub fn of_copies(network: Network, from: Minute, until: Minute) -> List<Outlook> {
@@ -38,7 +40,7 @@ fn judge(history: History, until: Minute, ends: Minute, target: TargetMinutes) -
     every minute in (corrected + target)..ends { history.held_at(minute) > corrected }
   }
 
-  claim if result.meets_target { result.settles() }
+  claim if result.meets_target { result.delay_minutes() is some(delay) and delay <= target }
 
   worst = harms.worst_delay(history, until, ends)
   Outlook {

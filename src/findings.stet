@@ -1,0 +1,102 @@
+// The targets that can be missed and the values that can be overwritten, whichever minute a
+// correction is made in.
+import format
+import json { Json }
+import sql { Row }
+import server/db { Page }
+import server/http { SignedIn }
+import server/owned
+import server/verbs { Verbs }
+import ./access { Coordinator }
+import ./calendar { Time, week }
+import ./forecasts { OverwriteView }
+import ./inputs { Code }
+import ./network { Network }
+import ./outlook
+
+pub fn add_routes(edit router: http.Router<Text>) {
+  router.read("GET /findings", list_findings)
+  router.read("GET /fields/:field/findings", show_findings)
+}
+
+// Any 53 weeks have both changes of the clocks.
+type Weeks = Int where 1 <= it <= 53
+
+// When the corrections might be made.
+data Span is http.Query { from: Time? = none, weeks: Weeks = 53 }
+
+data Findings is Json {
+  field: Text,
+  source: Text,
+  from: Time,
+  until: Time,
+  missed_targets: List<MissedTarget>,
+  overwrites: List<OverwrittenCopy>,
+}
+
+// `corrected_at` is the correction that waits longest. It has no delay if it never settles.
+data MissedTarget {
+  agency: Text,
+  is_approved: Bool,
+  target_minutes: Int,
+  worst_delay_minutes: Int?,
+  corrected_at: Time,
+}
+
+MissedTarget is Json { writes_null = true }
+
+data OverwrittenCopy { agency: Text, is_approved: Bool, overwrite: format.Flat<OverwriteView> }
+
+data Listed is Row { code: Code }
+
+// A page is short, since each field on it may have to be followed for two years.
+fn list_findings(
+  _: Coordinator,
+  request: http.Request,
+  span: Span,
+  paging: owned.Wanted<10>,
+) -> Page<Findings> {
+  from = span.from else calendar.now()
+  page = db.snapshot(tx => {
+    listed = tx.page<Listed>(access.fields(), "code", paging.page())
+    Page { items: listed.items.map(field => network.load(edit tx, field.code)), next: listed.next }
+  })
+
+  Page {
+    items: page.items.map(found => request.compute(() => examine(found, from, span.weeks))),
+    next: page.next,
+  }
+}
+
+fn show_findings(_: SignedIn<Text>, request: http.Request, field: Code, span: Span) -> Findings {
+  from = span.from else calendar.now()
+  found = db.snapshot(tx => network.load(edit tx, field))
+  request.compute(() => examine(found, from, span.weeks))
+}
+
+fn examine(found: Network, from: Time, weeks: Weeks) -> Findings {
+  until = Time { minute: from.minute + weeks * week }
+  var missed_targets = List<MissedTarget>(), overwrites = List<OverwrittenCopy>()
+  for at, ahead in outlook.of_copies(found, from.minute, until.minute) {
+    held = found.copies[at]
+    if not ahead.meets_target {
+      missed_targets.push(MissedTarget {
+        agency: held.agency,
+        is_approved: held.is_approved,
+        target_minutes: held.target_minutes,
+        worst_delay_minutes: ahead.delay_minutes(),
+        corrected_at: Time { minute: ahead.worst.corrected },
+      })
+    }
+
+    for _, overwrite in ahead.overwrites {
+      overwrites.push(OverwrittenCopy {
+        agency: held.agency,
+        is_approved: held.is_approved,
+        overwrite: format.Flat(forecasts.view_overwrite(found, overwrite)),
+      })
+    }
+  }
+
+  Findings { field: found.field, source: found.source, from, until, missed_targets, overwrites }
+}
