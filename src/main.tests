@@ -2,7 +2,9 @@
 import json
 import keys { FakeKeys }
 import tasks
+import server/access_test { Customer }
 import server/db { Db, Schema }
+import server/request_search
 import server/scenarios { Reply, TestClient, anonymous, as_user, kill, start }
 import server/test_db
 
@@ -455,4 +457,66 @@ test "coordinators page through the findings of every field" {
     expect second.int_at("items.size") == 1 and second.text_at("items.0.field") == "debt"
     expect second.json_at("items.0.missed_targets") == "[]"
   })
+}
+
+// ## Every route
+// These find the routes by themselves, including any that are added later.
+
+// An agency that is the source of one field and holds a copy of another, with a partner.
+fn set_up_agency(name: Str) -> Customer {
+  (own, partner) = (name.lower_ascii(), "{name.lower_ascii()}-partner")
+  (steward, other) = (join(own), join(partner))
+  _ = add_field(steward, own, "{own}-spare")
+
+  for (source, holder, of_source, of_holder) in [
+    (own, partner, steward, other),
+    (partner, own, other, steward),
+  ] {
+    expect add_field(of_source, source, source).status() == 201
+    expect of_holder.put("/fields/{source}/copies/{holder}", `{"target_minutes":60}`).status()
+      == 200
+    body = json.object()
+      .put("sender", source)
+      .put("receiver", holder)
+      .put("duration_minutes", 5)
+      .put("schedule", ["mon 12:00"].map(due => "{due}"))
+      .finish()
+    for _ in 0..2 {
+      expect of_holder.post("/fields/{source}/transfers", body).status() == 201
+    }
+
+    id = of_holder.post("/fields/{source}/transfers", body).int_at("id")
+    timing = `{"schedule":["tue 12:00"],"duration_minutes":9}`
+    expect of_holder.put("/fields/{source}/transfers/{id}", timing).status() == 200
+    expect admin().put("/fields/{source}/copies/{holder}/approval", "").status() == 204
+  }
+
+  Customer {
+    people: [steward],
+    staff: [admin()],
+    never_changes: [
+      ([steward], "select * from agency"),
+      ([steward], "select id, role, agency, token_hash::text from account"),
+      ([steward], "select * from field where source <> {own}"),
+      ([steward], "select * from field_copy where agency <> {own}"),
+      ([steward], "select * from transfer where receiver <> {own}"),
+    ],
+    refused: [
+      (steward, "/accounts/*"),
+      (steward, "GET /findings"),
+      (steward, "POST /agencies"),
+      (steward, "/fields/:field/copies/:agency/approval"),
+    ],
+  }
+}
+
+// Everyone who is signed in may read the whole register, so only the rules above apply.
+test "no route lets a steward change what isn't their agency's" {
+  set_time_limit(5m)
+  access_test.run(with_server, set_up_agency, [:shared("/*")], read_rows: test_db.rows)
+}
+
+test "no request breaks a rule of the database, or panics" (seed: request_search.Seed) {
+  set_time_limit(5m)
+  request_search.run(with_server, seed, set_up_agency)
 }
