@@ -36,7 +36,7 @@ data Target is Json { target_minutes: TargetMinutes }
 
 // Registers the copy, or changes its target.
 fn put_copy(editor: Editor, edit tx: Tx, field: Code, agency: Code, target: Target) -> FieldCopy {
-  own = access.copies_of(editor.act_for(agency))
+  mandate = editor.act_for(agency)
   agencies.check_exists(edit tx, agency)
   if fields.find(edit tx, field).source == agency { fail network.writes_to_source() }
 
@@ -45,18 +45,22 @@ fn put_copy(editor: Editor, edit tx: Tx, field: Code, agency: Code, target: Targ
     fail error.conflict("a field may have {max_copies_per_field} copies", code: "over_quota")
   }
 
-  row.required(tx.execute_one<FieldCopy>("""
-    insert into {own} (field, agency, target_minutes)
-    values ({field}, {agency}, {target.target_minutes})
-    on conflict (field, agency) do update set target_minutes = excluded.target_minutes
-    returning *
-    """))
+  network.change(edit tx, field, same => {
+    row.required(same.execute_one<FieldCopy>("""
+      insert into {access.copies_of(mandate)} (field, agency, target_minutes)
+      values ({field}, {agency}, {target.target_minutes})
+      on conflict (field, agency) do update set target_minutes = excluded.target_minutes
+      returning *
+      """))
+  })
 }
 
 // The transfers that fill it go too.
 fn remove_copy(editor: Editor, edit tx: Tx, field: Code, agency: Code) {
-  tx.must_change("delete from {access.copies_of(editor.act_for(agency))} where field = {field}")
-  network.check_lineage(edit tx, field)
+  mandate = editor.act_for(agency)
+  network.change(edit tx, field, same => {
+    same.must_change("delete from {access.copies_of(mandate)} where field = {field}")
+  })
 }
 
 fn approve(coordinator: Coordinator, edit tx: Tx, field: Code, agency: Code) {
@@ -74,9 +78,10 @@ fn set_approval(
   agency: Code,
   is_approved: Bool,
 ) {
-  tx.must_change("""
-    update {access.copies_to_approve(coordinator)} set is_approved = {is_approved}
-    where field = {field} and agency = {agency}
-    """)
-  network.check_lineage(edit tx, field)
+  network.change(edit tx, field, same => {
+    same.must_change("""
+      update {access.copies_to_approve(coordinator)} set is_approved = {is_approved}
+      where field = {field} and agency = {agency}
+      """)
+  })
 }

@@ -72,21 +72,5 @@ pub Migrations is db.Schema {
       "approve_copies",
       "alter table field_copy add column is_approved boolean not null default false",
     ),
-    // The routes ask src/lineage.stet first, which says what's wrong. This stops one that forgets.
-    db_rules.always(
-      "approved_copies_trace_back",
-      "field",
-      """
-        not exists (
-          select 1 from field_copy c
-          where c.field = field.code and c.is_approved and c.agency not in (
-            with recursive traced (agency) as (
-              select field.source
-              union
-              select t.receiver from transfer t join traced on t.sender = traced.agency
-              where t.field = field.code)
-            select traced.agency from traced))
-        """,
-    ),
   ]
 }

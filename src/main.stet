@@ -14,10 +14,16 @@ import ./agencies
 import ./database
 import ./findings
 import ./forecasts
+import ./network
 import ./transfers
 import ./copies
 import ./fields
 import ./accounts
+
+// Copies and transfers are only written by way of the function that checks their lineage.
+claim before access.copies_of(_) inside network.change { true }
+claim before access.copies_to_approve(_) inside network.change { true }
+claim before access.transfers_to(_) inside network.change { true }
 
 fn add_routes(edit router: http.Router<Text>) {
   agencies.add_routes(edit router)

@@ -287,9 +287,6 @@ test "nothing can be removed that an approved copy depends on" {
     expect is_conflict(remove_transfer(from_source), "untraced_copy")
     expect is_conflict(withdraw("tax"), "unapproved_sender")
     expect is_conflict(tax.delete("/fields/address/copies/tax"), "unapproved_sender")
-    with db.Pool = db.new_pool(), Db = test_db.of_scene() {
-      expect db.execute("delete from transfer where id = {from_source}") fails _
-    }
 
     expect remove_transfer(back).status() == 204
     expect police.delete("/fields/address/copies/police").status() == 204

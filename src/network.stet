@@ -1,6 +1,7 @@
 // One field's copies and transfers, taken together.
 import error
 import server/db { Tx }
+import server/marks
 import ./access
 import ./copies { FieldCopy }
 import ./fields
@@ -40,9 +41,17 @@ fn position(positions: Map<Text, Size>, agency: Str) -> Size {
   positions.get(agency) else panic("each end of a transfer is the source or a copy")
 }
 
-// Fails, and so undoes the transaction, if its changes have broken a rule of lineage. Call it after
-// each change to a field's approvals, or to which transfers it has.
-pub fn check_lineage(edit tx: Tx, field: Code) {
+// Makes a change to a field's copies or transfers. It fails, and so undoes the transaction, if that
+// has broken a rule of lineage. Transactions are serializable, so two can't break one between them.
+pub fn change<R: Owned>(edit tx: Tx, field: Code, make: marks.Change<Tx, R>) -> R {
+  claim if succeeds { last lineage.find_breach(_, _, _) returned none }
+
+  made = make(edit tx)
+  check_lineage(edit tx, field)
+  made
+}
+
+fn check_lineage(edit tx: Tx, field: Code) {
   source = fields.find(edit tx, field).source
   approved = tx.all<Text>("select agency from {access.copies(field)} where is_approved")
   links = tx.all<Link>("select sender, receiver from {access.transfers(field)}")

@@ -49,7 +49,7 @@ data NewTransfer is Json {
 }
 
 fn add_transfer(editor: Editor, edit tx: Tx, field: Code, new: NewTransfer) -> Created<Transfer> {
-  own = access.transfers_to(editor.act_for(new.receiver))
+  mandate = editor.act_for(new.receiver)
   source = fields.find(edit tx, field).source
   if new.receiver == source { fail network.writes_to_source() }
 
@@ -57,35 +57,39 @@ fn add_transfer(editor: Editor, edit tx: Tx, field: Code, new: NewTransfer) -> C
   check_has_copy(edit tx, field, new.receiver)
   if new.sender != source { check_has_copy(edit tx, field, new.sender) }
 
-  added = row.required(tx.execute_one<Transfer>("""
-    insert into {own} (field, sender, receiver, schedule, duration_minutes)
-    values ({field}, {new.sender}, {new.receiver}, {new.schedule}::text[], {new.duration_minutes})
-    returning *
-    """))
+  added = network.change(edit tx, field, same => {
+    row.required(same.execute_one<Transfer>("""
+      insert into {access.transfers_to(mandate)} (field, sender, receiver, schedule, duration_minutes)
+      values ({field}, {new.sender}, {new.receiver}, {new.schedule}::text[], {new.duration_minutes})
+      returning *
+      """))
+  })
 
   check_quotas(edit tx, field)
-  network.check_lineage(edit tx, field)
   Created(added)
 }
 
 data Timing is Json { schedule: Schedule, duration_minutes: DurationMinutes }
 
 fn reschedule(editor: Editor, edit tx: Tx, field: Code, id: Int, timing: Timing) -> Transfer {
-  own = access.transfers_to(editor.act_for(receiver_of(edit tx, field, id)))
-  changed = row.required(tx.execute_one<Transfer>("""
-    update {own}
-    set schedule = {timing.schedule}::text[], duration_minutes = {timing.duration_minutes}
-    where id = {id} returning *
-    """))
+  mandate = editor.act_for(receiver_of(edit tx, field, id))
+  changed = network.change(edit tx, field, same => {
+    row.required(same.execute_one<Transfer>("""
+      update {access.transfers_to(mandate)}
+      set schedule = {timing.schedule}::text[], duration_minutes = {timing.duration_minutes}
+      where id = {id} returning *
+      """))
+  })
 
   check_quotas(edit tx, field)
   changed
 }
 
 fn remove_transfer(editor: Editor, edit tx: Tx, field: Code, id: Int) {
-  own = access.transfers_to(editor.act_for(receiver_of(edit tx, field, id)))
-  tx.must_change("delete from {own} where id = {id}")
-  network.check_lineage(edit tx, field)
+  mandate = editor.act_for(receiver_of(edit tx, field, id))
+  network.change(edit tx, field, same => {
+    same.must_change("delete from {access.transfers_to(mandate)} where id = {id}")
+  })
 }
 
 fn receiver_of(edit tx: Tx, field: Code, id: Int) -> Text {
