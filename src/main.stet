@@ -31,8 +31,13 @@ fn add_routes(edit router: http.Router<Text>) {
   fields.add_routes(edit router)
   copies.add_routes(edit router)
   transfers.add_routes(edit router)
-  forecasts.add_routes(edit router)
-  findings.add_routes(edit router)
+
+  // Following a large field can take seconds, so these give way to other requests.
+  router.with(http.Options { slow: :cut }, group => {
+    forecasts.add_routes(edit group)
+    findings.add_routes(edit group)
+  })
+
   router.health("/healthz", () => true)
 }
 

@@ -1,0 +1,100 @@
+#!/usr/bin/env python3
+"""Fills a field to every quota in the built server, and asks for its forecast and findings."""
+import http.client
+import json
+import os
+import secrets
+import subprocess
+import time
+
+COPIES, TRANSFERS, WEEKLY_RUNS = 1000, 2000, 25_000
+WEEK = 7 * 24 * 60
+TOKEN = secrets.token_hex(16)
+FIELD = "/fields/address"
+
+
+def call(method, path, body=None, status=200):
+    connection = http.client.HTTPConnection("127.0.0.1", int(os.environ["PORT"]), timeout=120)
+    headers = {"authorization": f"Bearer {TOKEN}", "content-type": "application/json"}
+    connection.request(method, path, None if body is None else json.dumps(body), headers)
+    reply = connection.getresponse()
+    text = reply.read()
+    connection.close()
+    assert reply.status == status, (method, path, reply.status, text[:300])
+    return json.loads(text) if text else None
+
+
+def timed_get(path):
+    began = time.monotonic()
+    reply = call("GET", path)
+    print(f"{time.monotonic() - began:.2f} s: GET {path}")
+    return reply
+
+
+def wait_for_server():
+    for _ in range(600):
+        try:
+            return call("GET", "/agencies")
+        except OSError:
+            time.sleep(0.1)
+    raise SystemExit("the server didn't start")
+
+
+def add_transfer(sender, receiver, minutes, duration, status=201):
+    days = "mon tue wed thu fri sat sun".split()
+    schedule = [f"{days[m // 1440]} {m // 60 % 24:02}:{m % 60:02}" for m in minutes]
+    body = {"sender": sender, "receiver": receiver, "schedule": schedule, "duration_minutes": duration}
+    return call("POST", f"{FIELD}/transfers", body, status)
+
+
+def fill():
+    """Returns the copies, which make one chain. Each passes a value on two minutes after the last."""
+    copies = [f"a{n:04}" for n in range(COPIES)]
+    for code in ["source", "spare"] + copies:
+        call("POST", "/agencies", {"code": code, "name": code}, 201)
+    call("POST", "/fields", {"code": "address", "name": "Address", "source": "source"}, 201)
+
+    for n, (sender, receiver) in enumerate(zip(["source"] + copies, copies)):
+        call("PUT", f"{FIELD}/copies/{receiver}", {"target_minutes": 2 * WEEK})
+        add_transfer(sender, receiver, [2 * n], 1)
+        call("PUT", f"{FIELD}/copies/{receiver}/approval", status=204)
+    return copies
+
+
+def add_loops(copies):
+    """Sends old values back up the chain for ever, so the server has to follow every week."""
+    add_transfer(copies[-1], copies[0], range(WEEK), 4 * WEEK)
+    runs_left = WEEKLY_RUNS - COPIES - WEEK
+    for transfers_left in range(TRANSFERS - COPIES - 1, 0, -1):
+        runs = runs_left // transfers_left
+        runs_left -= runs
+        minutes = [(transfers_left + 601 * run) % WEEK for run in range(runs)]
+        add_transfer(copies[transfers_left], copies[transfers_left - 1], minutes, 1)
+
+
+def check():
+    copies = fill()
+    last = timed_get(f"{FIELD}/forecast?corrected_at=2027-01-03T21:59:00Z")["copies"][-1]
+    assert last["delay_minutes"] == 2 * COPIES, last
+    assert timed_get(f"{FIELD}/findings")["missed_targets"] == []
+
+    add_loops(copies)
+    assert add_transfer("source", copies[0], [5], 1, 409)["code"] == "over_quota"
+    assert call("PUT", f"{FIELD}/copies/spare", {"target_minutes": 1}, 409)["code"] == "over_quota"
+    longer = {"schedule": ["mon 00:00", "mon 00:01"], "duration_minutes": 1}
+    assert call("PUT", f"{FIELD}/transfers/1", longer, 409)["code"] == "over_quota"
+
+    forecast = timed_get(f"{FIELD}/forecast?corrected_at=2027-01-03T21:59:00Z")
+    assert all(held["settles_at"] is None for held in forecast["copies"])
+    findings = timed_get(f"{FIELD}/findings?from=2999-12-31T00:00:00Z")
+    assert len(findings["missed_targets"]) == COPIES and findings["overwrites"]
+    assert len(timed_get("/findings")["items"][0]["missed_targets"]) == COPIES
+
+
+server = subprocess.Popen([os.environ["PROGRAM"]], env={**os.environ, "ADMIN_TOKEN": TOKEN})
+try:
+    wait_for_server()
+    check()
+finally:
+    server.terminate()
+    server.wait()
