@@ -10,15 +10,15 @@ import server/config
 import server/db { Db, Tx }
 import server/http
 import ./access { Role }
+import ./accounts
 import ./agencies
+import ./copies
 import ./database
+import ./fields
 import ./findings
 import ./forecasts
 import ./network
 import ./transfers
-import ./copies
-import ./fields
-import ./accounts
 
 // Copies and transfers are only written by way of the function that checks their lineage.
 claim before access.copies_of(_) inside network.change { true }

@@ -463,7 +463,8 @@ test "coordinators page through the findings of every field" {
 fn set_up_agency(name: Str) -> Customer {
   (own, partner) = (name.lower_ascii(), "{name.lower_ascii()}-partner")
   (steward, other) = (join(own), join(partner))
-  _ = add_field(steward, own, "{own}-spare")
+  for spare in ["spare", "gone"] { _ = add_field(steward, own, "{own}-{spare}") }
+  expect steward.delete("/fields/{own}-gone").status() == 204
 
   for (source, holder, of_source, of_holder) in [
     (own, partner, steward, other),
@@ -487,6 +488,13 @@ fn set_up_agency(name: Str) -> Customer {
     expect of_holder.put("/fields/{source}/transfers/{id}", timing).status() == 200
     expect admin().put("/fields/{source}/copies/{holder}/approval", "").status() == 204
   }
+
+  // The test only tries a second page, or a coordinator's account, if it has been shown one.
+  expect add_agency("{own}-third").status() == 201
+  _ = admin().put("/fields/{own}/copies/{own}-third", `{"target_minutes":60}`)
+  next = steward.get("/fields/{own}/copies?limit=1").text_at("next")
+  expect steward.get("/fields/{own}/copies?after={next}").int_at("items.size") == 1
+  expect admin().post("/accounts", `{"name":"Mari","role":"coordinator"}`).status() == 201
 
   Customer {
     people: [steward],
