@@ -23,3 +23,19 @@
    target.
 6. Coordinators are told of every transfer that would land an old value after a newer one.
 7. A steward changes only their own agency's entries, and can't approve them.
+
+## Other rules
+- A field's source never changes. A field can be removed once it has no copies.
+- Removing a copy removes the transfers that fill it. It's refused while another transfer reads from
+  the copy, and so is withdrawing its approval.
+- A transfer belongs to its receiver. The sender's steward can't remove it, but a coordinator can.
+- Two agencies may have several transfers between them, and runs of one transfer may overlap.
+- Every run copies the whole value, whether or not it has changed, and no run fails or is late.
+- A correction's seconds are dropped, and its delay counts from the start of its minute.
+- Forecasts and findings use the transfers as they're registered now, even for a time in the past,
+  and take every copy to be up to date when the correction is made.
+- Copies that aren't approved yet are forecast too, so that a coordinator can look first.
+- A transfer that lands an old value after the correction has arrived is reported even if another
+  had already undone the correction.
+- Agencies and accounts are never removed. The token in `ADMIN_TOKEN` only ends when that setting
+  changes.

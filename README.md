@@ -1,4 +1,94 @@
 # When Corrections Arrive
 
 An HTTP service that follows the scheduled copies between government registers. It predicts when a
-corrected field reaches each agency, and where old values could return.
+corrected field reaches each agency, and where old values could return. It keeps schedules and
+targets in Postgres, and never sees the fields' values.
+
+## Running it
+
+It needs Postgres 14 or later. Build it with `stet build`, and then:
+
+    export ADMIN_TOKEN=$(openssl rand -hex 16)   # the first coordinator's token
+    kit/bin/with-database tmp/main &             # on a development database, or set DATABASE_URL
+
+It listens on 127.0.0.1:8080, unless you set `HOST` or `PORT`.
+
+## An example
+
+The police copy addresses from the business register twice a week, and also from the tax board.
+
+    call() { curl -sS -X "$1" "127.0.0.1:8080$2" -H "Authorization: Bearer $ADMIN_TOKEN" ${3:+--json "$3"}; echo; }
+    call POST /agencies '{"code": "business", "name": "Business Register"}'
+    call POST /agencies '{"code": "tax", "name": "Tax and Customs Board"}'
+    call POST /agencies '{"code": "police", "name": "Police and Border Guard Board"}'
+    call POST /fields '{"code": "address", "name": "Business address", "source": "business"}'
+    call PUT /fields/address/copies/tax '{"target_minutes": 11000}'
+    call PUT /fields/address/copies/police '{"target_minutes": 7300}'
+    call POST /fields/address/transfers '{"sender": "business", "receiver": "tax", "schedule": ["tue 02:00"], "duration_minutes": 30}'
+    call PUT /fields/address/copies/tax/approval
+    call POST /fields/address/transfers '{"sender": "business", "receiver": "police", "schedule": ["mon 12:00", "wed 12:00"], "duration_minutes": 10}'
+    call POST /fields/address/transfers '{"sender": "tax", "receiver": "police", "schedule": ["mon 22:00"], "duration_minutes": 240}'
+    call GET '/fields/address/forecast?corrected_at=2027-03-01T09:00:00Z'
+    call GET /findings
+
+The forecast says that a correction made on Monday at 11:00 reaches the police at 12:10. The tax
+board's old address overwrites it on Tuesday at 02:00, so it only settles on Wednesday at 12:10. The
+findings say that the same route can make the police miss their target.
+
+## Routes
+
+Every route but `/healthz` needs a bearer token. A steward acts for their own agency, and a
+coordinator for any. A list takes `limit` and `after`, which is the last page's `next`.
+
+| Route | Who | Body or query |
+|-|-|-|
+| `POST /agencies` | coordinator | `code`, `name` |
+| `GET`, `POST /accounts` | coordinator | `name`, `role` (`steward` or `coordinator`), a steward's `agency` |
+| `POST`, `DELETE /accounts/:id/token` | coordinator | |
+| `POST /fields`, `DELETE /fields/:field` | the source | `code`, `name`, `source` |
+| `PUT`, `DELETE /fields/:field/copies/:agency` | that agency | `target_minutes` |
+| `PUT`, `DELETE /fields/:field/copies/:agency/approval` | coordinator | |
+| `POST /fields/:field/transfers` | the receiver | `sender`, `receiver`, `schedule`, `duration_minutes` |
+| `PUT`, `DELETE /fields/:field/transfers/:id` | the receiver | `schedule`, `duration_minutes` |
+| `GET /agencies`, `/fields`, `/fields/:field`, and its `/copies` and `/transfers` | anyone | |
+| `GET /fields/:field/forecast` | anyone | `corrected_at`, which is now by default |
+| `GET /fields/:field/findings` | anyone | `from`, now by default, and `weeks`, 1 to 53 and 53 by default |
+| `GET /findings` | coordinator | the same, for each field |
+
+Schedules are in Estonian time. Other times are RFC 3339, so write a `+` in a query as `%2B`.
+
+- A **forecast** follows one correction. For each copy it has the run of its `first_arrival`, and
+  `settles_at`, from when the copy holds it for good. Either is null if that never happens. A target
+  is met if the correction settles within it.
+- **Findings** cover a correction in any minute of those weeks. Each of the `missed_targets` and
+  `overwrites` has a `corrected_at`, whose forecast shows it happening.
+- An **overwrite** has a transfer's first run that lands an `old_value`, a run that had brought the
+  `new_value`, and how many of the transfer's `runs` do that.
+
+A change that breaks a rule gets 409, with a `code`: `writes_to_source`, `untraced_copy`,
+`unapproved_sender`, `no_copy`, `still_copied`, `code_taken` or `over_quota`. An agency may be the
+source of 10,000 fields. A field may have 1,000 copies, 2,000 transfers and 25,000 runs a week, and
+its findings then take a few seconds and about 100 MB. A run may take 4 weeks, and a target may be 52.
+
+## What's proved, and what's tested
+
+Proved, for every input:
+- Each run that's followed delivers what its sender held in the minute before it began, and a copy
+  holds what landed last.
+- Given what lands in a copy, its first arrival and its worst delay are exact to the minute, and it
+  meets its target exactly when no correction is late.
+- Given the same, every transfer that lands an old value after a newer one is found, and no other.
+- The lineage check passes exactly when no transfer writes to the source, each reads from the source
+  or an approved copy, and every approved copy has a chain of transfers from the source. Routes only
+  get the right to write copies and transfers inside a function that fails unless that check passes.
+- A steward is only allowed to act for their own agency.
+
+Only tested:
+- Turning schedules into runs, with changes of the clocks, following all of them, and knowing when to
+  stop. These are compared with a minute-by-minute model on generated networks.
+- The SQL, the replies, that the lineage check is given the field's rows as the change left them,
+  and changes that are made at the same time.
+- That each route asks for the right agency or role. Every route is tried as another agency's steward.
+
+The database also refuses any copy or transfer that would write over a source. That runs are
+followed in order of landing is checked as the program runs.
