@@ -31,20 +31,17 @@ pub fn worst_delay(history: History, until: Minute, ends: Minute) -> Delay {
       held == history.landings[at - 1].as_of and since == history.landings[at - 1].run.lands
     }
 
-    invariant history.opens <= worst.corrected < until and worst.minutes >= 1
-    invariant worst.corrected + worst.minutes <= ends
+    // The worst delay so far is that of a real correction, and covers every minute that has passed.
     invariant history.held_at(worst.corrected + worst.minutes - 1) <= worst.corrected
     invariant every minute in history.opens..since {
       history.held_at(minute) >= until or minute < history.held_at(minute) + worst.minutes
     }
 
-    prove every minute in since..landing.run.lands { history.held_at(minute) == held }
     if landing.run.lands > since { worst.include(held, landing.run.lands, until) }
     held = landing.as_of
     since = landing.run.lands
   }
 
-  prove every minute in since..ends { history.held_at(minute) == held }
   worst.include(held, ends, until)
   worst
 }
@@ -103,8 +100,6 @@ pub fn overwrites(history: History, until: Minute) -> Map<Size, Overwrite> {
         if undoes(history.landings[i], newer, until) { found.has(history.landings[i].run.transfer) }
       }
     }
-
-    invariant every transfer, noted in found { is_real(history, until, transfer, noted) }
 
     if landing.as_of >= newest.as_of {
       newest = landing

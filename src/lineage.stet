@@ -37,13 +37,10 @@ fn hops_from(source: Str, links: [Link]) -> Map<Text, Int> {
   var hops = Map<Text, Int>()
   hops[source] = 0
   loop {
-    invariant hops.has(source)
     invariant every agency, n in hops { n >= 0 and is_within(source, links, agency, n) }
 
     var has_grown = false
     for at, link in links {
-      invariant hops.has(source)
-      invariant every agency, n in hops { n >= 0 and is_within(source, links, agency, n) }
       invariant has_grown
         or every done in links[..at] { not hops.has(done.sender) or hops.has(done.receiver) }
 

@@ -43,14 +43,10 @@ fn judge(history: History, until: Minute, ends: Minute, target: TargetMinutes) -
   claim if result.meets_target { result.delay_minutes() is some(delay) and delay <= target }
 
   worst = harms.worst_delay(history, until, ends)
-  spec last_wrong = worst.corrected + worst.minutes - 1
   prove if worst.minutes > target {
     not every minute in (worst.corrected + target)..ends {
       history.held_at(minute) > worst.corrected
     }
-  } by {
-    prove worst.corrected + target <= last_wrong < ends
-      and history.held_at(last_wrong) <= worst.corrected
   }
 
   Outlook {
