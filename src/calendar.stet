@@ -10,6 +10,10 @@ pub type Minute = Int where 0 <= it <= 1_000_000_000
 pub const hour = 60
 pub const day = 24 * hour
 pub const week = 7 * day
+pub const year = 53 * week  // Any span this long has both changes of the clocks.
+
+// 2002-03-31. Estonia had no summer time in 2000 or 2001, and has had it in each year since.
+pub const yearly_changes_begin: Minute = 11_777 * day + hour
 
 const estonia: zone.Zone = tzdata.load("Europe/Tallinn") else panic("tzdata has Tallinn")
 

@@ -50,6 +50,16 @@ pub fn History.held_at(self, minute: Int) -> Minute {
   if landed == 0 { @opens } else { @landings[landed - 1].as_of }
 }
 
+// Returns what lands in this minute or later.
+pub fn History.landed_since(self, minute: Int) -> [Landing] {
+  @landings[@landings.partition_point(landing => landing.run.lands < minute)..]
+}
+
+// Whether the copy has every correction made before `until`, in this minute and all that follow.
+pub fn History.is_new_since(self, minute: Int, until: Minute) -> Bool {
+  @held_at(minute) >= until and @landed_since(minute).all(landing => landing.as_of >= until)
+}
+
 // Whether nothing else landed later by this minute, or at the same time with an older value.
 spec fn is_last_by(landings: [Landing], last: Landing, minute: Int) -> Bool {
   last.run.lands <= minute and every other in landings {

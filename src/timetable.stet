@@ -3,8 +3,10 @@ import ./calendar { Minute, WeeklyTime, day, week }
 import ./history { History, Run }
 import ./spread { Route, Spread }
 
+pub const longest_duration = 4 * week
+
 // How long after a run begins its value is in the receiver's copy.
-pub type DurationMinutes = Int where 1 <= it <= 4 * week
+pub type DurationMinutes = Int where 1 <= it <= longest_duration
 
 pub data Service { route: Route, schedule: List<WeeklyTime>, duration: DurationMinutes }
 
@@ -53,6 +55,5 @@ fn runs_landing(services: [Service], from: Minute, until: Minute) -> List<Run> {
 
 // Whether anything that landed in or after the minute `since` was read before `until`.
 fn gets_old_value(history: History, since: Minute, until: Minute) -> Bool {
-  earlier = history.landings.partition_point(landing => landing.run.lands < since)
-  history.landings[earlier..].any(landing => landing.as_of < until)
+  history.landed_since(since).any(landing => landing.as_of < until)
 }
