@@ -13,8 +13,8 @@
 - **May copies feed each other in a loop?** We chose yes, since the spec only protects the source,
   and coordinators should see the harm. An old value can go round a loop for ever, so a correction
   that a copy doesn't hold for good within 52 weeks is reported as never settling.
-- **How far ahead can we know?** Runs are followed for 69 weeks, or until 56 weeks after the last
-  correction of a span if that's later. A change of the clocks can let an old value out of a loop in
+- **How far ahead can we know?** Runs are followed until 69 weeks after the last correction that's
+  asked about. A change of the clocks can let an old value out of a loop in
   any later year, so we chose to err toward a warning. A copy is also reported as never settling if
   an old value is still upstream of it at the end, and something that landed in it in the last 53
   weeks had left the source 16 weeks or more before. (If those weeks begin before summer time came

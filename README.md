@@ -58,10 +58,11 @@ coordinator for any. A list takes `limit` and `after`, which is the last page's 
 Schedules are in Estonian time. Other times are RFC 3339, so write a `+` in a query as `%2B`.
 
 - A **forecast** follows one correction. For each copy it has the run of its `first_arrival`, and
-  `settles_at`, from when the copy holds it for good. Either is null if that never happens. A target
-  is met if the correction settles within it.
+  `settles_at`, from when the copy holds it for good. The first is null if that doesn't happen in
+  69 weeks, and the second if it can't be counted on in 52 (see NOTES.md). A target is met if the
+  correction settles within it.
 - **Findings** cover a correction in any minute of those weeks. Each of the `missed_targets` and
-  `overwrites` has a `corrected_at`, whose forecast shows it happening.
+  `overwrites` has a `corrected_at`, whose forecast shows it happening, if that's within 69 weeks.
 - An **overwrite** has a transfer's first run that lands an `old_value`, a run that had brought the
   `new_value`, and how many of the transfer's `runs` do that.
 

@@ -10,6 +10,7 @@ import server/verbs { Verbs }
 import ./access { Coordinator }
 import ./calendar { Time, week }
 import ./forecasts { OverwriteView }
+import ./horizon
 import ./inputs { Code }
 import ./network { Network }
 import ./outlook
@@ -80,12 +81,15 @@ fn examine(found: Network, from: Time, weeks: Weeks) -> Findings {
   for at, ahead in outlook.of_copies(found, from.minute, until.minute) {
     held = found.copies[at]
     if not ahead.meets_target {
+      // If only what might land later is to blame, the last correction's forecast says the same.
+      is_only_in_doubt = ahead.may_relapse and ahead.worst.minutes <= horizon.longest_delay
+      corrected = if is_only_in_doubt { until.minute - 1 } else { ahead.worst.corrected }
       missed_targets.push(MissedTarget {
         agency: held.agency,
         is_approved: held.is_approved,
         target_minutes: held.target_minutes,
         worst_delay_minutes: ahead.delay_minutes(),
-        corrected_at: Time { minute: ahead.worst.corrected },
+        corrected_at: Time { minute: corrected },
       })
     }
 

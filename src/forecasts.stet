@@ -19,7 +19,12 @@ pub fn add_routes(edit router: http.Router<Text>) {
 
 data Correction is http.Query { corrected_at: Time? = none }
 
-data Forecast is Json { field: Text, source: Text, corrected_at: Time, copies: List<CopyForecast> }
+pub data Forecast is Json {
+  field: Text,
+  source: Text,
+  corrected_at: Time,
+  copies: List<CopyForecast>,
+}
 
 data CopyForecast {
   agency: Text,
@@ -55,7 +60,7 @@ fn show_forecast(
   request.compute(() => forecast(found, corrected_at))
 }
 
-fn forecast(found: Network, corrected_at: Time) -> Forecast {
+pub fn forecast(found: Network, corrected_at: Time) -> Forecast {
   outlooks = outlook.of_copies(found, corrected_at.minute, corrected_at.minute + 1)
   Forecast {
     field: found.field,

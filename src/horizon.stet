@@ -15,10 +15,8 @@ pub const longest_delay = 52 * week
 // raced.
 const short_journey = 16 * week
 
-// Returns when to stop following the corrections that are made in `from..until`.
-pub fn end_for(from: Minute, until: Minute) -> Minute {
-  max(from + short_journey + year, until + longest_delay + longest_duration)
-}
+// Returns when to stop following the corrections that are made before `until`.
+pub fn end_for(until: Minute) -> Minute { until + short_journey + year }
 
 // Returns, for each copy, whether a value that was read before `until` might land after its
 // history.

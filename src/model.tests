@@ -1,5 +1,6 @@
 // A plain model of a whole field, which follows every run for years and never stops early. It knows
 // agencies by name, has its own idea of Estonia's clocks, and judges the JSON that a caller gets.
+import format
 import json { Json }
 import time { Date }
 import server/row_ids { Id }
@@ -176,7 +177,7 @@ pub fn check_forecast(field: Network, corrected: Int, reply: Str) {
     == field.copies.map(held => ("{held.agency}", held.is_approved, Int(held.target_minutes)))
 
   // Runs are only listed if they land before this.
-  listed_until = corrected + 69 * week
+  listed_until = corrected + 1 + 69 * week
   trips = trips_into(field, corrected)
   for held in shown.copies {
     fate = fate_of(trips[held.agency], corrected)
@@ -219,4 +220,101 @@ fn check_overwrites(shown: [ShownOverwrite], trips: [Trip], undoing: [Trip], lis
       trip => trip.lands <= own[0].lands and trip.shown() == overwrite.new_value
     )
   }
+}
+
+// ## Judging the findings
+
+data ShownMiss {
+  agency: Text,
+  is_approved: Bool,
+  target_minutes: Int,
+  worst_delay_minutes: Int?,
+  corrected_at: Moment,
+}
+
+data ShownVictim { agency: Text, is_approved: Bool, overwrite: format.Flat<ShownOverwrite> }
+
+data ShownFindings is Json {
+  field: Text,
+  source: Text,
+  from: Moment,
+  until: Moment,
+  missed_targets: List<ShownMiss>,
+  overwrites: List<ShownVictim>,
+}
+
+pub fn check_findings(field: Network, from: Int, weeks: Int, reply: Str) {
+  shown = json.decode_strict<ShownFindings>(reply)
+  until = from + weeks * week
+  expect (shown.field, shown.source) == (field.field, field.source)
+  expect (shown.from, shown.until) == (moment(from), moment(until))
+
+  listed_until = until + 69 * week
+  trips = trips_into(field, from)
+
+  // Any other correction leaves the source with one of these, and has waited less.
+  var corrections = Set.of([from])
+  for _, landed in trips {
+    for trip in landed {
+      if trip.sender == field.source and from <= trip.begins < until {
+        corrections.add(trip.begins)
+      }
+    }
+  }
+
+  var misses = List<(Text, Bool, Int, Int?)>(), victims = List<(Text, Bool)>()
+  for held in field.copies {
+    landed = trips[held.agency]
+    var worst: Int? = 0, undoing = Set<Trip>()
+    for corrected in corrections {
+      fate = fate_of(landed, corrected)
+      worst = if worst is some(so_far) { fate.delay.map(delay => max(delay, so_far)) } else { none }
+      undoing.extend(fate.undoing)
+    }
+
+    if is_in_doubt(field, trips, held.agency, until, listed_until) { worst = none }
+    if worst is not none { expect undoing.all(trip => trip.lands < listed_until) }
+    if not (worst is some(delay) and delay <= held.target_minutes) {
+      misses.push((held.agency, held.is_approved, held.target_minutes, worst))
+    }
+
+    own = shown.overwrites.filter(victim => victim.agency == held.agency)
+    for _ in own { victims.push((held.agency, held.is_approved)) }
+    in_order = landed.filter(trip => undoing.has(trip))
+    check_overwrites(own.map(victim => victim.overwrite.value), landed, in_order, listed_until)
+  }
+
+  expect shown.overwrites.map(victim => (victim.agency, victim.is_approved)) == victims
+  expect misses == shown.missed_targets.map(miss => {
+    (miss.agency, miss.is_approved, miss.target_minutes, miss.worst_delay_minutes)
+  })
+}
+
+// Each finding names a correction in the span, whose forecast shows it happening.
+pub fn check_findings_are_shown(reply: Str, forecast_at: fn(Int) -> Text) {
+  shown = json.decode_strict<ShownFindings>(reply)
+  for miss in shown.missed_targets {
+    expect shown.from <= miss.corrected_at < shown.until
+    held = copy_in(forecast_at(miss.corrected_at.seconds() / 60), miss.agency)
+    expect held.delay_minutes == miss.worst_delay_minutes and not held.meets_target
+  }
+
+  for victim in shown.overwrites {
+    found = victim.overwrite.value
+    expect shown.from <= found.corrected_at < shown.until
+    corrected = found.corrected_at.seconds() / 60
+    held = copy_in(forecast_at(corrected), victim.agency)
+    if found.old_value.lands_at > moment(corrected + 69 * week) {
+      expect held.settles_at is none  // That's later than a forecast lists any run.
+    } else {
+      expect held.overwrites.any(again => {
+        again.old_value == found.old_value and again.new_value == found.new_value
+      })
+    }
+  }
+}
+
+fn copy_in(forecast: Str, agency: Str) -> ShownCopy {
+  json.decode<ShownForecast>(forecast).copies.first_where(held => held.agency == agency)
+    else panic("a forecast has every copy")
 }

@@ -24,7 +24,7 @@ pub fn Outlook.delay_minutes(self) -> Int? {
 
 // Returns an Outlook for each of the network's copies, for corrections made in `from..until`.
 pub fn of_copies(network: Network, from: Minute, until: Minute) -> List<Outlook> {
-  (services, ends) = (network.services(), horizon.end_for(from, until))
+  (services, ends) = (network.services(), horizon.end_for(until))
   histories = timetable.follow(network.copies.size, services, from, until, ends)
   relapses = horizon.may_relapse(histories, services.map(service => service.route), until, ends)
   List.filled_by(histories.size, at => {
