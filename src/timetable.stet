@@ -19,7 +19,10 @@ pub fn follow(
   until: Minute,
   ends: Minute,
 ) -> List<History> {
-  var spread = Spread.new(opens, copies, services.map(service => service.route))
+  claim result.size == copies and every history in result { history.opens == opens }
+  claim spread.is_faithful(result, services.map(service => service.route), opens)
+
+  var flow = Spread.new(opens, copies, services.map(service => service.route))
 
   // Every transfer lands within 8 days, even if the clocks change. So once only values with all
   // the corrections have landed for that long, every sender has them. After one more duration no
@@ -29,15 +32,15 @@ pub fn follow(
   var next = opens + 1, last_old = until
   while next < ends and next - last_old <= quiet_time {
     week_ends = min(next + week, ends)
-    spread.land_all(runs_landing(services, next, week_ends))
-    if spread.histories.any(history => gets_old_value(history, next, until)) {
+    flow.land_all(runs_landing(services, next, week_ends))
+    if flow.histories.any(history => gets_old_value(history, next, until)) {
       last_old = max(week_ends, until)
     }
 
     next = week_ends
   }
 
-  spread.into_histories()
+  flow.into_histories()
 }
 
 // Returns the runs that land in `from..until`.
