@@ -79,6 +79,20 @@ pub fn overwrites(history: History, until: Minute) -> Map<Size, Overwrite> {
 
   claim every transfer, found in result { is_real(history, until, transfer, found) }
 
+  // The run that's shown is the transfer's first to undo a correction, and all that do are counted.
+  claim every transfer, found in result {
+    every landing in history.landings {
+      if is_overwrite_by(history, until, transfer, landing) {
+        found.older.run.lands <= landing.run.lands
+      }
+    }
+  }
+
+  claim every transfer, found in result {
+    found.runs
+      == history.landings.count(landing => is_overwrite_by(history, until, transfer, landing))
+  }
+
   // A copy never loses a correction without a warning.
   claim every corrected in history.opens..until {
     every had: Minute {
@@ -101,6 +115,22 @@ pub fn overwrites(history: History, until: Minute) -> Map<Size, Overwrite> {
       }
     }
 
+    invariant every transfer: Size {
+      (found.get(transfer)?.runs else 0)
+        == history.landings[..at].count(done => is_overwrite_by(history, until, transfer, done))
+    }
+
+    invariant every transfer, first in found {
+      every other in history.landings {
+        if is_overwrite_by(history, until, transfer, other) {
+          first.older.run.lands <= other.run.lands
+        }
+      }
+    }
+
+    prove (any newer in history.landings { undoes(landing, newer, until) })
+      == (landing.as_of < newest.as_of and landing.as_of < until)
+
     if landing.as_of >= newest.as_of {
       newest = landing
     } else if landing.as_of < until {
@@ -114,6 +144,11 @@ pub fn overwrites(history: History, until: Minute) -> Map<Size, Overwrite> {
 
 spec fn undoes(older: Landing, newer: Landing, until: Minute) -> Bool {
   newer.run.lands <= older.run.lands and older.as_of < newer.as_of and older.as_of < until
+}
+
+spec fn is_overwrite_by(history: History, until: Minute, transfer: Size, landing: Landing) -> Bool {
+  landing.run.transfer == transfer
+    and any newer in history.landings { undoes(landing, newer, until) }
 }
 
 spec fn is_real(history: History, until: Minute, transfer: Size, found: Overwrite) -> Bool {
