@@ -57,6 +57,12 @@ pub fn History.landed_since(self, minute: Int) -> [Landing] {
 
 // Whether the copy has every correction made before `until`, in this minute and all that follow.
 pub fn History.is_new_since(self, minute: Int, until: Minute) -> Bool {
+  claim if result {
+    every later: Int {
+      if later >= minute { @held_at(later) >= until }
+    }
+  }
+
   @held_at(minute) >= until and @landed_since(minute).all(landing => landing.as_of >= until)
 }
 

@@ -1,6 +1,7 @@
 // Runs a field's transfers by their schedules, week after week.
-import ./calendar { Minute, WeeklyTime, day, week }
+import ./calendar { Minute, WeeklyTime, week }
 import ./history { History, Run }
+import ./horizon
 import ./spread { Route, Spread }
 
 pub const longest_duration = 4 * week
@@ -22,21 +23,18 @@ pub fn follow(
   claim result.size == copies and every history in result { history.opens == opens }
   claim spread.is_faithful(result, services.map(service => service.route), opens)
 
+  // It only stops early once it has waited for the slowest transfer.
+  claim before horizon.is_over(_, _, waited, _, _) {
+    every service in services { service.duration <= waited }
+  }
+
   var flow = Spread.new(opens, copies, services.map(service => service.route))
+  longest = services.map(service => service.duration).max() else 0
 
-  // Every transfer lands within 8 days, even if the clocks change. So once only values with all
-  // the corrections have landed for that long, every sender has them. After one more duration no
-  // older value is on its way either, and none can ever land again.
-  quiet_time = 8 * day + (services.map(service => service.duration).max() else 0)
-
-  var next = opens + 1, last_old = until
-  while next < ends and next - last_old <= quiet_time {
+  var next = opens + 1
+  while next < ends and not horizon.is_over(flow.histories, flow.routes, longest, until, next) {
     week_ends = min(next + week, ends)
     flow.land_all(runs_landing(services, next, week_ends))
-    if flow.histories.any(history => gets_old_value(history, next, until)) {
-      last_old = max(week_ends, until)
-    }
-
     next = week_ends
   }
 
@@ -54,9 +52,4 @@ fn runs_landing(services: [Service], from: Minute, until: Minute) -> List<Run> {
   }
 
   runs
-}
-
-// Whether anything that landed in or after the minute `since` was read before `until`.
-fn gets_old_value(history: History, since: Minute, until: Minute) -> Bool {
-  history.landed_since(since).any(landing => landing.as_of < until)
 }

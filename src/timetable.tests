@@ -1,7 +1,7 @@
 // Compares the histories, and what src/harms.stet makes of them, with a plain model. That follows
 // one correction through every minute, and has its own idea of Estonia's clocks.
 import time
-import ./calendar { Weekday }
+import ./calendar { Weekday, day }
 import ./harms
 
 // ## The model
