@@ -1,3 +1,5 @@
+import ./model
+
 fn minute(text: Str) -> Minute {
   (Time.read(text) else panic("a test's time is valid")).minute
 }
@@ -37,4 +39,47 @@ test "a time that the clocks skip is due an hour later" {
 test "a time that the clocks repeat is due only the first time" {
   expect starts("sun 03:30", "2027-10-30T00:00:00Z", "2027-11-08T00:00:00Z")
     == ["2027-10-31T03:30:00+03:00", "2027-11-07T03:30:00+02:00"]
+}
+
+// ## Every year
+// src/horizon.stet relies on the clocks changing like this, so these fail if newer data differs.
+
+// A span that begins in 2999 is followed into 3002.
+const last_year = 3002
+
+fn expect_as_in_model(schedule: [WeeklyTime], from: Minute, until: Minute) {
+  var expected = List<Int>()
+  for number in (from / week - 1)..(until / week + 2) {
+    expected.extend(schedule.map(due => model.due_in(number, due)).filter(at => from <= at < until))
+  }
+
+  expect starts_between(schedule, from, until).map(at => Int(at)).sorted() == expected.sorted()
+}
+
+test "the clocks change twice in any year's span, at least 21 weeks apart, just as in the model" {
+  schedule = ["mon 00:00", "sun 02:59", "sun 03:00", "sun 03:59", "sun 04:00", "sun 23:59"].map(
+    due => WeeklyTime.read(due) else panic("a test's schedule is valid")
+  )
+
+  expect yearly_changes_begin == model.change_of_clocks(2002, 3)
+  for number in 2002..=last_year {
+    (spring, autumn) = (model.change_of_clocks(number, 3), model.change_of_clocks(number, 10))
+    next_spring = model.change_of_clocks(number + 1, 3)
+    expect min(autumn - spring, next_spring - autumn) >= 21 * week
+    expect max(next_spring - spring, model.change_of_clocks(number + 1, 10) - autumn) <= year
+    expect_as_in_model(schedule, spring, next_spring)
+  }
+}
+
+type Weeks = Int where 0 <= it <= 990 * 52
+type Minutes = Int where 0 <= it <= 3 * week
+
+test "any weekly time is due when the model says, in any span" (
+  due: WeeklyTime,
+  weeks: Weeks,
+  offset: Minutes,
+  length: Minutes,
+) {
+  from = yearly_changes_begin + weeks * week + offset
+  expect_as_in_model([due], from, from + length)
 }

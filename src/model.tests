@@ -27,7 +27,7 @@ fn is_summer(minute: Int) -> Bool {
 }
 
 // Returns when something is due, in the week with this number.
-fn due_in(number: Int, due: WeeklyTime) -> Int {
+pub fn due_in(number: Int, due: WeeklyTime) -> Int {
   on_clock = number * week + (Int(due.weekday) - 3) * 1440 + due.hour * 60 + due.minute
   if is_summer(on_clock - 180) { on_clock - 180 } else { on_clock - 120 }
 }
