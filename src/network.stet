@@ -24,8 +24,17 @@ pub fn load(edit tx: Tx, field: Code) -> Network {
 
 // Returns the transfers in the same order, with each copy given by its position.
 pub fn Network.services(self) -> List<Service> {
+  claim result.size == @transfers.size
+  claim every at, transfer in @transfers { @is_served_by(transfer, result[at]) }
+
   var positions = Map<Text, Size>()
-  for at, held in @copies { positions[held.agency] = at }
+  for at, held in @copies {
+    invariant every agency, found in positions {
+      found < @copies.size and @copies[found].agency == agency
+    }
+
+    positions[held.agency] = at
+  }
 
   @transfers.map(transfer => Service {
     route: Route {
@@ -35,6 +44,16 @@ pub fn Network.services(self) -> List<Service> {
     schedule: transfer.schedule,
     duration: transfer.duration_minutes,
   })
+}
+
+spec fn Network.is_served_by(self, transfer: Transfer, service: Service) -> Bool {
+  service.schedule == transfer.schedule
+    and service.duration == transfer.duration_minutes
+    and @copies.get(service.route.receiver)?.agency == transfer.receiver
+    and match service.route.sender {
+      none => transfer.sender == @source
+      some(sender) => transfer.sender != @source and @copies.get(sender)?.agency == transfer.sender
+    }
 }
 
 fn position(positions: Map<Text, Size>, agency: Str) -> Size {
