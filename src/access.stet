@@ -127,11 +127,13 @@ Copies is tables.Shared {
 
 pub fn copies(field: Str) -> sql.Rows<Copies> { Copies.rows().where("field = {field}").read_only() }
 
-pub fn copies_of(mandate: Mandate) -> sql.Writable<Copies, sql.Everyone> {
-  Copies.rows().restrict_to("agency = {mandate.agency}")
+pub fn copies_of(mandate: Mandate, field: Str) -> sql.Writable<Copies, sql.Everyone> {
+  Copies.rows().restrict_to("field = {field} and agency = {mandate.agency}")
 }
 
-pub fn copies_to_approve(_: Coordinator) -> sql.Writable<Copies, sql.Everyone> { Copies.rows() }
+pub fn copies_to_approve(_: Coordinator, field: Str) -> sql.Writable<Copies, sql.Everyone> {
+  Copies.rows().restrict_to("field = {field}")
+}
 
 pub type Transfers {}
 
@@ -149,6 +151,6 @@ pub fn transfers(field: Str) -> sql.Rows<Transfers> {
   Transfers.rows().where("field = {field}").read_only()
 }
 
-pub fn transfers_to(mandate: Mandate) -> sql.Writable<Transfers, sql.Everyone> {
-  Transfers.rows().restrict_to("receiver = {mandate.agency}")
+pub fn transfers_to(mandate: Mandate, field: Str) -> sql.Writable<Transfers, sql.Everyone> {
+  Transfers.rows().restrict_to("field = {field} and receiver = {mandate.agency}")
 }

@@ -45,9 +45,9 @@ fn put_copy(editor: Editor, edit tx: Tx, field: Code, agency: Code, target: Targ
     fail error.conflict("a field may have {max_copies_per_field} copies", code: "over_quota")
   }
 
-  network.change(edit tx, field, same => {
+  network.change(edit tx, field, (same, changing) => {
     row.required(same.execute_one<FieldCopy>("""
-      insert into {access.copies_of(mandate)} (field, agency, target_minutes)
+      insert into {access.copies_of(mandate, changing)} (field, agency, target_minutes)
       values ({field}, {agency}, {target.target_minutes})
       on conflict (field, agency) do update set target_minutes = excluded.target_minutes
       returning *
@@ -58,8 +58,8 @@ fn put_copy(editor: Editor, edit tx: Tx, field: Code, agency: Code, target: Targ
 // The transfers that fill it go too.
 fn remove_copy(editor: Editor, edit tx: Tx, field: Code, agency: Code) {
   mandate = editor.act_for(agency)
-  network.change(edit tx, field, same => {
-    same.must_change("delete from {access.copies_of(mandate)} where field = {field}")
+  network.change(edit tx, field, (same, changing) => {
+    same.must_change("delete from {access.copies_of(mandate, changing)} where field = {field}")
   })
 }
 
@@ -78,10 +78,10 @@ fn set_approval(
   agency: Code,
   is_approved: Bool,
 ) {
-  network.change(edit tx, field, same => {
+  network.change(edit tx, field, (same, changing) => {
     same.must_change("""
-      update {access.copies_to_approve(coordinator)} set is_approved = {is_approved}
-      where field = {field} and agency = {agency}
+      update {access.copies_to_approve(coordinator, changing)} set is_approved = {is_approved}
+      where agency = {agency}
       """)
   })
 }

@@ -20,10 +20,14 @@ import ./forecasts
 import ./network
 import ./transfers
 
-// Copies and transfers are only written by way of the function that checks their lineage.
-claim before access.copies_of(_) inside network.change { true }
-claim before access.copies_to_approve(_) inside network.change { true }
-claim before access.transfers_to(_) inside network.change { true }
+// A field's copies and transfers are only written by way of the function that checks its lineage.
+claim before access.copies_of(_, field) inside network.change { is_being_changed(field) }
+claim before access.copies_to_approve(_, field) inside network.change { is_being_changed(field) }
+claim before access.transfers_to(_, field) inside network.change { is_being_changed(field) }
+
+spec fn is_being_changed(field: Str) -> Bool {
+  network.source_of(field: field) returned _ and network.check_lineage never called
+}
 
 fn add_routes(edit router: http.Router<Text>) {
   agencies.add_routes(edit router)

@@ -60,21 +60,51 @@ fn position(positions: Map<Text, Size>, agency: Str) -> Size {
   positions.get(agency) else panic("each end of a transfer is the source or a copy")
 }
 
+// It's given the transaction, and the one field whose rows it may write.
+pub type Change<R: Any> = pure fn(edit Tx, Code) -> R fails error.Error allowing marks.InTx
+
 // Makes a change to a field's copies or transfers. It fails, and so undoes the transaction, if that
 // has broken a rule of lineage. Transactions are serializable, so two can't break one between them.
-pub fn change<R: Owned>(edit tx: Tx, field: Code, make: marks.Change<Tx, R>) -> R {
-  claim if succeeds { last lineage.find_breach(_, _, _) returned none }
+pub fn change<R: Owned>(edit tx: Tx, field: Code, make: Change<R>) -> R {
+  // The check passes on this field's rows, and they're read once the change has been made.
+  claim before check_lineage(_, checked, source) {
+    checked == field
+      and (any source_of(_, of) returned found { of == field and found == source })
+      and apply returned _
+  }
 
-  made = make(edit tx)
-  check_lineage(edit tx, field)
+  claim apply.calls.size <= 1
+  claim if succeeds { check_lineage returned _ }
+
+  source = source_of(edit tx, field)
+  made = apply(edit tx, field, make)
+  check_lineage(edit tx, field, source)
   made
 }
 
-fn check_lineage(edit tx: Tx, field: Code) {
-  source = fields.find(edit tx, field).source
-  approved = tx.all<Text>("select agency from {access.copies(field)} where is_approved")
-  links = tx.all<Link>("select sender, receiver from {access.transfers(field)}")
+// These are functions so that claims can name them.
+fn apply<R: Owned>(edit tx: Tx, field: Code, make: Change<R>) -> R { make(edit tx, field) }
+fn source_of(edit tx: Tx, field: Code) -> Code { fields.find(edit tx, field).source }
 
+fn approved_copies(edit tx: Tx, field: Code) -> List<Text> {
+  tx.all<Text>("select agency from {access.copies(field)} where is_approved")
+}
+
+fn links_of(edit tx: Tx, field: Code) -> List<Link> {
+  tx.all<Link>("select sender, receiver from {access.transfers(field)}")
+}
+
+fn check_lineage(edit tx: Tx, field: Code, source: Code) {
+  claim before lineage.find_breach(root, approved, links) {
+    root == source
+      and (any approved_copies(_, of) returned rows { of == field and rows == approved })
+      and (any links_of(_, of) returned rows { of == field and rows == links })
+  }
+
+  claim succeeds == (lineage.find_breach returned none)
+
+  approved = approved_copies(edit tx, field)
+  links = links_of(edit tx, field)
   breach = lineage.find_breach(source, approved, links) else return
   fail match breach {
     :writes_to_source => writes_to_source()

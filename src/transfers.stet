@@ -57,9 +57,9 @@ fn add_transfer(editor: Editor, edit tx: Tx, field: Code, new: NewTransfer) -> C
   check_has_copy(edit tx, field, new.receiver)
   if new.sender != source { check_has_copy(edit tx, field, new.sender) }
 
-  added = network.change(edit tx, field, same => {
+  added = network.change(edit tx, field, (same, changing) => {
     row.required(same.execute_one<Transfer>("""
-      insert into {access.transfers_to(mandate)} (field, sender, receiver, schedule, duration_minutes)
+      insert into {access.transfers_to(mandate, changing)} (field, sender, receiver, schedule, duration_minutes)
       values ({field}, {new.sender}, {new.receiver}, {new.schedule}::text[], {new.duration_minutes})
       returning *
       """))
@@ -73,9 +73,9 @@ data Timing is Json { schedule: Schedule, duration_minutes: DurationMinutes }
 
 fn reschedule(editor: Editor, edit tx: Tx, field: Code, id: Int, timing: Timing) -> Transfer {
   mandate = editor.act_for(receiver_of(edit tx, field, id))
-  changed = network.change(edit tx, field, same => {
+  changed = network.change(edit tx, field, (same, changing) => {
     row.required(same.execute_one<Transfer>("""
-      update {access.transfers_to(mandate)}
+      update {access.transfers_to(mandate, changing)}
       set schedule = {timing.schedule}::text[], duration_minutes = {timing.duration_minutes}
       where id = {id} returning *
       """))
@@ -87,8 +87,8 @@ fn reschedule(editor: Editor, edit tx: Tx, field: Code, id: Int, timing: Timing)
 
 fn remove_transfer(editor: Editor, edit tx: Tx, field: Code, id: Int) {
   mandate = editor.act_for(receiver_of(edit tx, field, id))
-  network.change(edit tx, field, same => {
-    same.must_change("delete from {access.transfers_to(mandate)} where id = {id}")
+  network.change(edit tx, field, (same, changing) => {
+    same.must_change("delete from {access.transfers_to(mandate, changing)} where id = {id}")
   })
 }
 
