@@ -7,6 +7,8 @@ import server/db { Db, Schema }
 import server/request_search
 import server/scenarios { Reply, TestClient, anonymous, as_user, kill, start }
 import server/test_db
+import ./model
+import ./register { Agency, Register, Request, Step }
 
 with scenarios
 
@@ -454,6 +456,144 @@ test "coordinators page through the findings of every field" {
     expect second.int_at("items.size") == 1 and second.text_at("items.0.field") == "debt"
     expect second.json_at("items.0.missed_targets") == "[]"
   })
+}
+
+// ## Drawn changes
+
+data Trial { stewards: List<TestClient>, expected: Register }
+
+// Without these, most drawn steps would name a row that isn't there.
+const first_steps: List<Step> = [
+  Step { change: :add_field(:business) },
+  Step { change: :put_copy(:tax, :a_day) },
+  Step { change: :put_copy(:police, :a_month) },
+  Step { change: :put_copy(:roads, :a_month) },
+  Step { change: :add_transfer(:business, :tax, :quick) },
+  Step { change: :approve(:tax) },
+  Step { change: :add_transfer(:tax, :police, :overnight) },
+  Step { change: :approve(:police) },
+  Step { change: :add_transfer(:police, :tax, :slow) },
+  Step { change: :add_field(:tax), field: :debt },
+  Step { change: :put_copy(:police, :a_day), field: :debt },
+  Step { change: :add_transfer(:tax, :police, :quick), field: :debt },
+]
+
+fn Trial.after(steps: [Step]) -> Trial {
+  var trial = Trial { stewards: Agency.all.map(agency => join(agency.name)), expected: Register {} }
+  for step in first_steps + steps {
+    request = trial.expected.request(step)
+    reply = trial.send(request)
+    expect trial.expected.agrees(request, reply)
+    expect saved_rows() == trial.expected.rows()
+    expect_lineage_holds()
+  }
+
+  trial
+}
+
+fn Trial.send(self, request: Request) -> Reply {
+  request.send(if request.agency() is some(agency) { @stewards[Int(agency)] } else { admin() })
+}
+
+fn saved_rows() -> List<Text> {
+  rows = test_db.rows("""
+    select concat_ws(' ', code, 'from', source) from field
+    union all select concat_ws(' ', field, 'at', agency, target_minutes, is_approved::text) from field_copy
+    union all select concat_ws(' ', field, 'by', id, sender, receiver, array_to_string(schedule, ','), duration_minutes) from transfer
+    """)
+
+  rows.map(row => row[0] else panic("concat_ws gives no null")).sorted()
+}
+
+// Rules 3 and 4, asked of the saved rows without the server or the model.
+fn expect_lineage_holds() {
+  expect test_db.rows("""
+    with recursive traced (field, agency) as (
+      select code, source from field
+      union select t.field, t.receiver from transfer t join traced on (traced.field, traced.agency) = (t.field, t.sender))
+    (select field, agency from field_copy where is_approved union select field, sender from transfer)
+    except select field, agency from traced
+    union select field, receiver from transfer join field on (code, source) = (field, receiver)
+    """)
+    == []
+}
+
+test "every valid change is accepted and saved, and no other is" (steps: [Step; 40]) {
+  set_time_limit(120s)
+  with_server(() => {
+    trial = Trial.after(steps)
+
+    // What's saved is also what's forecast.
+    from = model.change_of_clocks(2027, 3) - 3000
+    for name, field in trial.expected.fields {
+      get = "/fields/{name.name}"
+      findings = admin().get("{get}/findings?from={model.moment(from)}&weeks=2").body
+      model.check_findings(field, from, 2, findings)
+      model.check_forecast(
+        field,
+        from,
+        admin().get("{get}/forecast?corrected_at={model.moment(from)}").body,
+      )
+    }
+  })
+}
+
+// Makes the changes at once. The answers and the rows have to be those of some order of them.
+fn race(trial: Trial, steps: [Step]) {
+  requests = steps.map(step => trial.expected.request(step))
+  replies = tasks.map(requests, request => trial.send(request))
+  expect_lineage_holds()
+  expect is_explained(trial.expected, requests, replies, saved_rows())
+}
+
+fn is_explained(before: Register, requests: [Request], replies: [Reply], rows: [Text]) -> Bool {
+  if requests.is_empty() { return before.rows() == rows }
+
+  for first in 0..requests.size {
+    var after = copy before, later_requests = copy requests, later_replies = copy replies
+    if after.agrees(later_requests.remove(first), later_replies.remove(first))
+        and is_explained(after, later_requests, later_replies, rows) {
+      return true
+    }
+  }
+
+  false
+}
+
+// After `before_rivals`, each of these is valid alone, and rules out at least one of the others.
+const rivals: List<Step> = [
+  Step { change: :remove_transfer(1) },
+  Step { change: :remove_transfer(2) },
+  Step { change: :remove_transfer(3) },
+  Step { change: :approve(:roads) },
+  Step { change: :withdraw(:police) },
+  Step { change: :remove_copy(:police) },
+  Step { change: :add_transfer(:police, :roads, :quick) },
+  Step { change: :remove_field, field: :debt },
+  Step { change: :put_copy(:roads, :a_day), field: :debt },
+]
+
+// Tax fills the police twice, and roads once. Nobody copies "debt".
+const before_rivals: List<Step> = [
+  Step { change: :remove_transfer(2) },
+  Step { change: :add_transfer(:tax, :police, :slow) },
+  Step { change: :add_transfer(:tax, :roads, :quick) },
+  Step { change: :remove_copy(:police), field: :debt },
+]
+
+test "any two rival changes at once end as if one came first" {
+  set_time_limit(120s)
+  first = each(0..rivals.size)
+  second = each(first..rivals.size)
+  with_server(() => race(Trial.after(before_rivals), [rivals[first], rivals[second]]))
+}
+
+test "three drawn changes at once end as some order of them does" (
+  steps: [Step; 4],
+  together: [Step; 3],
+) {
+  set_time_limit(120s)
+  with_server(() => race(Trial.after(steps), together))
 }
 
 // ## Every route
