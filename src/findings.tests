@@ -53,3 +53,14 @@ test "an overwrite is found even if it's later than its correction's forecast lo
 
   compare(field, model.change_of_clocks(2030, 3), 14)
 }
+
+// A correction made as the run begins waits a week and half an hour, or an hour more in late
+// October.
+test "a span has the correction in its last minute, and not the one after" {
+  field = samples.field_of([("tax", week + 29)], [("source", "tax", "mon 12:00", 30)])
+  run_begins = model.change_of_clocks(2027, 10) - 6 * 1440 + 8 * 60
+  for (until, worst) in [(run_begins, week + 30), (run_begins + 1, week + 90)] {
+    missed = examine(field, Time { minute: until - week }, 1).missed_targets
+    expect missed.map(miss => miss.worst_delay_minutes) == [worst]
+  }
+}
