@@ -109,11 +109,6 @@ pub fn overwrites(history: History, until: Minute) -> Map<Size, Overwrite> {
   for at, landing in history.landings {
     invariant history.landings[..max(at, 1)].has(newest)
     invariant every i in 0..at { history.landings[i].as_of <= newest.as_of }
-    invariant every i in 0..at {
-      every newer in history.landings {
-        if undoes(history.landings[i], newer, until) { found.has(history.landings[i].run.transfer) }
-      }
-    }
 
     invariant every transfer: Size {
       (found.get(transfer)?.runs else 0)

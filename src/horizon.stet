@@ -107,9 +107,7 @@ fn downstream(routes: [Route], take marked: List<Bool>) -> List<Bool> {
 
   loop {
     var has_grown = false
-    for at, route in routes {
-      invariant has_grown or every done in routes[..at] { passes_mark_on(done, marked) }
-
+    for route in routes {
       if route.sender is some(sender) and marked[sender] and not marked[route.receiver] {
         marked[route.receiver] = true
         has_grown = true

@@ -75,7 +75,6 @@ pub fn Spread.land_all(edit self, take runs: List<Run>) {
     } else {
       spec earlier = @landed
       newest_first = together.sorted_by(run => -@carried_by(run))
-      prove is_permutation(newest_first, together)
       for at, run in newest_first {
         invariant @landed == earlier + newest_first[..at]
 

@@ -71,11 +71,6 @@ proof fn new_before(
 
   if end > next {
     new_before(later, is_safe, longest, until, next, end - 1)
-    prove every at, history in later.histories {
-      not is_safe[at] or every landing in history.landings {
-        landing.run.lands != end - 1 or landing.as_of >= until
-      }
-    }
 
     prove every at, history in later.histories {
       not is_safe[at] or history.held_at(end - 1) >= until
