@@ -37,6 +37,7 @@
 - Removing a copy removes the transfers that fill it. It's refused while another transfer reads from
   the copy, and so is withdrawing its approval.
 - A transfer belongs to its receiver. The sender's steward can't remove it, but a coordinator can.
+- If the clocks make two of a transfer's times fall in one minute, both runs happen and are counted.
 - Two agencies may have several transfers between them, and runs of one transfer may overlap.
 - Every run copies the whole value, whether or not it has changed, and no run fails or is late.
 - A correction's seconds are dropped, and its delay counts from the start of its minute.

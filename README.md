@@ -69,27 +69,42 @@ Schedules are in Estonian time. Other times are RFC 3339, so write a `+` in a qu
 A change that breaks a rule gets 409, with a `code`: `writes_to_source`, `untraced_copy`,
 `unapproved_sender`, `no_copy`, `still_copied`, `code_taken` or `over_quota`. An agency may be the
 source of 10,000 fields. A field may have 1,000 copies, 2,000 transfers and 25,000 runs a week, and
-its findings then take a few seconds and about 100 MB. A run may take 4 weeks, and a target may be 52.
+its findings then take a few seconds and up to 150 MB. A run may take 4 weeks, and a target may be 52.
 
 ## What's proved, and what's tested
 
 Proved, for every input:
-- Each run that's followed delivers what its sender held in the minute before it began, and a copy
-  holds what landed last.
-- Given what lands in a copy, its first arrival and its worst delay are exact to the minute, and it
-  meets its target exactly when no correction is late.
+- Each transfer is followed between the copies that it names, with its own schedule and duration.
+- Each run that's followed lands exactly once, in its receiver, and delivers what its sender held in
+  the minute before it began. A copy holds what landed last. Which runs are due is only tested.
+- Given what lands in a copy in the weeks that are followed, its first arrival and its worst delay are
+  exact to the minute. It meets its target exactly when no correction is late in those weeks, and it
+  isn't in doubt after them (see NOTES.md).
 - Given the same, every transfer that lands an old value after a newer one is found, and no other.
+  Its `old_value` is its first such run, and `runs` counts them all.
+- The test for stopping early only passes if no old value can land again, whenever the later runs
+  are. Nor can one land after the 69 weeks in a copy that has none upstream by then.
 - The lineage check passes exactly when no transfer writes to the source, each reads from the source
-  or an approved copy, and every approved copy has a chain of transfers from the source. Routes only
-  get the right to write copies and transfers inside a function that fails unless that check passes.
+  or an approved copy, and every approved copy has a chain of transfers from the source.
+- Routes only get the right to write a field's copies and transfers inside a function that then runs
+  that check, on what it reads of the same field after the change, and fails unless it passes. So
+  rules 3 and 4 are checked on every change. What the statements read and write is only tested.
 - A steward is only allowed to act for their own agency.
 
 Only tested:
-- Turning schedules into runs, with changes of the clocks, following all of them, and knowing when to
-  stop. These are compared with a minute-by-minute model on generated networks.
-- The SQL, the replies, that the lineage check is given the field's rows as the change left them,
-  and changes that are made at the same time.
+- Turning schedules into runs. It's compared with a calendar of the tests' own, at every change of the
+  clocks from 2002 to 3002, and with a minute-by-minute model.
+- That a copy with an old value still upstream keeps a correction for good, if a whole year brought it
+  only recent values. src/horizon.stet gives the reason, and rule 5 rests on it for such a copy.
+- Putting the proved parts together, and building the replies. For generated fields, every part of the
+  forecast and the findings is compared with a model that follows all the runs for eight years, and
+  each finding with the forecast for its `corrected_at`.
+- That each valid change is accepted and no other, and the rows that it leaves. Generated sequences of
+  changes are compared with a model, and the saved rows are traced back after each. Changes that are
+  made at once have to end as some order of them does. The quotas on copies and transfers are tried in
+  test/largest.py.
 - That each route asks for the right agency or role. Every route is tried as another agency's steward.
 
-The database also refuses any copy or transfer that would write over a source. That runs are
-followed in order of landing is checked as the program runs.
+The database also refuses any copy or transfer that would write over a source, but a write made
+directly in SQL could leave an approved copy untraced. That runs are followed in order of landing is
+checked as the program runs. Nothing checks the quota on fields.

@@ -12,9 +12,8 @@ import ./timetable { longest_duration }
 // A correction that isn't in a copy for good after this long is said never to settle.
 pub const longest_delay = 52 * week
 
-// The changes of the clocks are at least 21 weeks apart, and a run takes at most 4. So a value that
-// lands less than this after it left the source has met one at most, as have the runs that it
-// raced.
+// The clocks change at least 21 weeks apart, and a run takes at most 4. So a value that lands less
+// than this after it left the source has met one change at most, as have the runs that it raced.
 const short_journey = 16 * week
 
 // Returns when to stop following the corrections that are made before `until`.
@@ -61,8 +60,7 @@ pub fn is_over(
   are_all_new
 }
 
-// Returns, for each copy, whether a value that was read before `until` might land after its
-// history.
+// Returns, for each copy, whether a value read before `until` might land in it at or after `ends`.
 pub fn may_relapse(
   histories: [History],
   routes: [Route],
@@ -123,7 +121,7 @@ fn downstream(routes: [Route], take marked: List<Bool>) -> List<Bool> {
 fn is_always_renewed(history: History, ends: Minute) -> Bool {
   ends - year >= calendar.yearly_changes_begin
     and history.landed_since(ends - year)
-      .all(landing => { landing.run.lands - landing.as_of < short_journey })
+      .all(landing => landing.run.lands - landing.as_of < short_journey)
 }
 
 spec fn passes_mark_on(route: Route, marked: [Bool]) -> Bool {

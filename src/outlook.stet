@@ -17,7 +17,7 @@ pub data Outlook {
   overwrites: Map<Size, Overwrite>,
 }
 
-// Returns the worst delay, or none if some correction never settles in the copy.
+// Returns the worst delay, or none if some correction may never settle in the copy.
 pub fn Outlook.delay_minutes(self) -> Int? {
   if @worst.minutes <= longest_delay and not @may_relapse { @worst.minutes } else { none }
 }
