@@ -101,10 +101,9 @@ Only tested:
   each finding with the forecast for its `corrected_at`.
 - That each valid change is accepted and no other, and the rows that it leaves. Generated sequences of
   changes are compared with a model, and the saved rows are traced back after each. Changes that are
-  made at once have to end as some order of them does. The quotas on copies and transfers are tried in
-  test/largest.py.
+  made at once have to end as some order of them does. Each quota is tried at its limit.
 - That each route asks for the right agency or role. Every route is tried as another agency's steward.
 
 The database also refuses any copy or transfer that would write over a source, but a write made
 directly in SQL could leave an approved copy untraced. That runs are followed in order of landing is
-checked as the program runs. Nothing checks the quota on fields.
+checked as the program runs.

@@ -121,6 +121,21 @@ test "when two agencies claim a field at once, only one becomes its source" {
   })
 }
 
+test "an agency may be the source of 10,000 fields, and no more" {
+  with_server(() => {
+    (business, tax) = (join("business"), join("tax"))
+    with db.Pool = db.new_pool(), Db = test_db.of_scene() {
+      _ = db.execute(
+        "insert into field select 'f' || n, 'A field', 'business' from generate_series(1, 9999) n"
+      )
+    }
+
+    expect add_field(business, "business").status() == 201
+    expect is_conflict(add_field(business, "business", "debt"), "over_quota")
+    expect add_field(tax, "tax", "debt").status() == 201
+  })
+}
+
 // ## Copies
 
 fn put_copy(steward: TestClient, agency: Str, target: Int = 1440) -> Reply {
