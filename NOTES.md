@@ -14,13 +14,14 @@
   and coordinators should see the harm. An old value can go round a loop for ever, so a correction
   that a copy doesn't hold for good within 52 weeks is reported as never settling.
 - **How far ahead can we know?** Runs are followed until 69 weeks after the last correction that's
-  asked about. A change of the clocks can let an old value out of a loop in
-  any later year, so we chose to err toward a warning. A copy is also reported as never settling if
-  an old value is still upstream of it at the end, and something that landed in it in the last 53
-  weeks had left the source 16 weeks or more before. (If those weeks begin before summer time came
-  back in 2002, the first is enough.) It may in fact settle.
-- **Rule 6 can't be kept past those weeks.** A later arrival or overwrite isn't listed, or counted in
-  `runs`. That only happens to a copy that's reported as never settling, and so as missing its target.
+  asked about. A change of the clocks can let an old value out of a loop in any later year, so we
+  chose to err toward a warning. A copy is also reported as never settling if an old value is still
+  upstream of it at the end, and something that landed in it in the last 53 weeks had left the
+  source 16 weeks or more before. (If those weeks begin before summer time came back in 2002, the
+  first is enough.) It may in fact settle.
+- **Rule 6 can't be kept past those weeks.** A later arrival or overwrite isn't listed, or counted
+  in `runs`. That only happens to a copy that's reported as never settling, and so as missing its
+  target.
 
 ## Rules that must always hold
 1. A transfer carries only what had arrived before it began.

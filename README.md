@@ -58,8 +58,8 @@ coordinator for any. A list takes `limit` and `after`, which is the last page's 
 Schedules are in Estonian time. Other times are RFC 3339, so write a `+` in a query as `%2B`.
 
 - A **forecast** follows one correction. For each copy it has the run of its `first_arrival`, and
-  `settles_at`, from when the copy holds it for good. The first is null if that doesn't happen in
-  69 weeks, and the second if it can't be counted on in 52 (see NOTES.md). A target is met if the
+  `settles_at`, from when the copy holds it for good. The first is null if that doesn't happen in 69
+  weeks, and the second if it can't be counted on in 52 (see NOTES.md). A target is met if the
   correction settles within it.
 - **Findings** cover a correction in any minute of those weeks. Each of the `missed_targets` and
   `overwrites` has a `corrected_at`, whose forecast shows it happening, if that's within 69 weeks.
@@ -69,7 +69,8 @@ Schedules are in Estonian time. Other times are RFC 3339, so write a `+` in a qu
 A change that breaks a rule gets 409, with a `code`: `writes_to_source`, `untraced_copy`,
 `unapproved_sender`, `no_copy`, `still_copied`, `code_taken` or `over_quota`. An agency may be the
 source of 10,000 fields. A field may have 1,000 copies, 2,000 transfers and 25,000 runs a week, and
-its findings then take a few seconds and up to 150 MB. A run may take 4 weeks, and a target may be 52.
+its findings then take a few seconds and 100 to 150 MB. A run may take 4 weeks, and a target may be
+52.
 
 ## What's proved, and what's tested
 
@@ -77,9 +78,9 @@ Proved, for every input:
 - Each transfer is followed between the copies that it names, with its own schedule and duration.
 - Each run that's followed lands exactly once, in its receiver, and delivers what its sender held in
   the minute before it began. A copy holds what landed last. Which runs are due is only tested.
-- Given what lands in a copy in the weeks that are followed, its first arrival and its worst delay are
-  exact to the minute. It meets its target exactly when no correction is late in those weeks, and it
-  isn't in doubt after them (see NOTES.md).
+- Given what lands in a copy in the weeks that are followed, its first arrival and its worst delay
+  are exact to the minute. It meets its target exactly when no correction is late in those weeks,
+  and it isn't in doubt after them (see NOTES.md).
 - Given the same, every transfer that lands an old value after a newer one is found, and no other.
   Its `old_value` is its first such run, and `runs` counts them all.
 - The test for stopping early only passes if no old value can land again, whenever the later runs
@@ -92,17 +93,18 @@ Proved, for every input:
 - A steward is only allowed to act for their own agency.
 
 Only tested:
-- Turning schedules into runs. It's compared with a calendar of the tests' own, at every change of the
-  clocks from 2002 to 3002, and with a minute-by-minute model.
-- That a copy with an old value still upstream keeps a correction for good, if a whole year brought it
-  only recent values. src/horizon.stet gives the reason, and rule 5 rests on it for such a copy.
-- Putting the proved parts together, and building the replies. For generated fields, every part of the
-  forecast and the findings is compared with a model that follows all the runs for eight years, and
-  each finding with the forecast for its `corrected_at`.
-- That each valid change is accepted and no other, and the rows that it leaves. Generated sequences of
-  changes are compared with a model, and the saved rows are traced back after each. Changes that are
-  made at once have to end as some order of them does. Each quota is tried at its limit.
-- That each route asks for the right agency or role. Every route is tried as another agency's steward.
+- Turning schedules into runs. It's compared with a calendar of the tests' own, at every change of
+  the clocks from 2002 to 3002, and with a minute-by-minute model.
+- That a copy with an old value still upstream keeps a correction for good, if a whole year brought
+  it only recent values. src/horizon.stet gives the reason, and rule 5 rests on it for such a copy.
+- Putting the proved parts together, and building the replies. For generated fields, every part of
+  the forecast and the findings is compared with a model that follows all the runs for eight years,
+  and each finding with the forecast for its `corrected_at`.
+- That each valid change is accepted and no other, and the rows that it leaves. Generated sequences
+  of changes are compared with a model, and the saved rows are traced back after each. Changes that
+  are made at once have to end as some order of them does. Each quota is tried at its limit.
+- That each route asks for the right agency or role. Every route is tried as another agency's
+  steward.
 
 The database also refuses any copy or transfer that would write over a source, but a write made
 directly in SQL could leave an approved copy untraced. That runs are followed in order of landing is
