@@ -84,7 +84,7 @@ Proved, for every input:
 - Given the same, every transfer that lands an old value after a newer one is found, and no other.
   Its `old_value` is its first such run, and `runs` counts them all.
 - The test for stopping early only passes if no old value can land again, whenever the later runs
-  are. Nor can one land after the 69 weeks in a copy that has none upstream by then.
+  are. Nor can one land after the 69 weeks in a copy that's found to have none upstream by then.
 - The lineage check passes exactly when no transfer writes to the source, each reads from the source
   or an approved copy, and every approved copy has a chain of transfers from the source.
 - Routes only get the right to write a field's copies and transfers inside a function that then runs

@@ -81,6 +81,27 @@ pub fn may_relapse(
     }
   }
 
+  exposed = exposed_to_old(histories, routes, until, ends)
+  List.filled_by(histories.size, at => exposed[at] and not is_always_renewed(histories[at], ends))
+}
+
+// Returns, for each copy, whether an old value is still in it or upstream of it at the end.
+fn exposed_to_old(
+  histories: [History],
+  routes: [Route],
+  until: Minute,
+  ends: Minute,
+) -> List<Bool> {
+  require until + longest_duration < ends
+  claim result.size == histories.size
+
+  // No old value ever lands in any other copy.
+  claim every later: Spread {
+    if continues(later, histories, routes, longest_duration, ends) {
+      every at, history in later.histories { result[at] or gets_only_new(history, until, ends) }
+    }
+  }
+
   last_read = ends - longest_duration - 1
   exposed = downstream(routes, histories.map(history => not history.is_new_since(last_read, until)))
   spec is_safe = exposed.map(is_exposed => not is_exposed)
@@ -94,7 +115,7 @@ pub fn may_relapse(
     stays_new(later, histories, routes, is_safe, longest_duration, until, ends)
   }
 
-  List.filled_by(histories.size, at => exposed[at] and not is_always_renewed(histories[at], ends))
+  exposed
 }
 
 // Also marks each copy that a marked one fills, directly or not.
