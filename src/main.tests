@@ -5,7 +5,7 @@ import tasks
 import server/access_test { Customer }
 import server/db { Db, Schema }
 import server/request_search
-import server/scenarios { Reply, TestClient, anonymous, as_user, kill, start }
+import server/scenarios { Reply, TestClient, anonymous, as_user, kill, start, wait }
 import server/test_db
 import ./model
 import ./register { Agency, Register, Request, Step }
@@ -72,6 +72,41 @@ test "only coordinators hand out tokens, and a replaced or revoked token stops w
     expect tax.get("/agencies").status() == 401 and again.get("/agencies").status() == 200
     expect admin().delete("/accounts/2/token").status() == 204
     expect again.get("/agencies").status() == 401
+  })
+}
+
+// Returns a new coordinator's id, and a client with their token.
+fn add_coordinator(name: Str) -> (Int, TestClient) {
+  body = json.object().put("name", name).put("role", "coordinator").finish()
+  id = admin().post("/accounts", body).int_at("id")
+  (id, with_token(name, admin().post("/accounts/{id}/token", "").text_at("token")))
+}
+
+// The request is signed in at once, but only runs when its body has come, which is after
+// `meanwhile`.
+fn send_around(client: TestClient, route: Str, body: Str, meanwhile: concurrent fn()) -> Reply {
+  (method, path) = route.cut(' ')
+  (reply, _) = tasks.all(
+    () => client.with_slow_body(1s).call(method, path else panic("a route has a path"), body),
+    () => {
+      wait(200ms)
+      meanwhile()
+    },
+  )
+
+  reply
+}
+
+test "a coordinator can't outlast their token by asking for a new one as it's revoked" {
+  with_server(() => {
+    (id, mari) = add_coordinator("Mari")
+    reply = send_around(mari, "POST /accounts/{id}/token", "\{}", () => {
+      expect admin().delete("/accounts/{id}/token").status() == 204
+      expect mari.get("/agencies").status() == 401
+    })
+
+    expect reply.status() == 401
+    expect test_db.rows("select id from account where token_hash is not null") == []
   })
 }
 
