@@ -48,10 +48,23 @@ test "each agency has a code of its own" {
 
 // ## Accounts
 
-fn add_steward(agency: Str, name: Str) -> TestClient {
-  body = json.object().put("name", name).put("role", "steward").put("agency", agency).finish()
-  id = admin().post("/accounts", body).int_at("id")
+// Adds that agency's steward, or else a coordinator, and returns the account's id.
+fn add_account(name: Str, agency: Str?) -> Int {
+  named = json.object().put("name", name)
+  body = match agency {
+    some(own) => named.put("role", "steward").put("agency", own)
+    none => named.put("role", "coordinator")
+  }
+
+  admin().post("/accounts", body.finish()).int_at("id")
+}
+
+fn with_new_token(name: Str, id: Int) -> TestClient {
   with_token(name, admin().post("/accounts/{id}/token", "").text_at("token"))
+}
+
+fn add_steward(agency: Str, name: Str) -> TestClient {
+  with_new_token(name, add_account(name, agency))
 }
 
 // Adds an agency, and returns its steward.
@@ -75,35 +88,19 @@ test "only coordinators hand out tokens, and a replaced or revoked token stops w
   })
 }
 
-// Returns a new coordinator's id, and a client with their token.
-fn add_coordinator(name: Str) -> (Int, TestClient) {
-  body = json.object().put("name", name).put("role", "coordinator").finish()
-  id = admin().post("/accounts", body).int_at("id")
-  (id, with_token(name, admin().post("/accounts/{id}/token", "").text_at("token")))
-}
-
-// The request is signed in at once, but only runs when its body has come, which is after
-// `meanwhile`.
-fn send_around(client: TestClient, route: Str, body: Str, meanwhile: concurrent fn()) -> Reply {
-  (method, path) = route.cut(' ')
-  (reply, _) = tasks.all(
-    () => client.with_slow_body(1s).call(method, path else panic("a route has a path"), body),
-    () => {
-      wait(200ms)
-      meanwhile()
-    },
-  )
-
-  reply
-}
-
 test "a coordinator can't outlast their token by asking for a new one as it's revoked" {
   with_server(() => {
-    (id, mari) = add_coordinator("Mari")
-    reply = send_around(mari, "POST /accounts/{id}/token", "\{}", () => {
-      expect admin().delete("/accounts/{id}/token").status() == 204
-      expect mari.get("/agencies").status() == 401
-    })
+    id = add_account("Mari", none)
+    mari = with_new_token("Mari", id)
+    (_, reply) = tasks.all(
+      () => {
+        wait(200ms)
+        expect admin().delete("/accounts/{id}/token").status() == 204
+        expect mari.get("/agencies").status() == 401
+      },
+      // It's signed in at once, but only runs when its body has come.
+      () => mari.with_slow_body(1s).post("/accounts/{id}/token", "\{}"),
+    )
 
     expect reply.status() == 401
     expect test_db.rows("select id from account where token_hash is not null") == []
@@ -644,6 +641,81 @@ test "three drawn changes at once end as some order of them does" (
 ) {
   set_time_limit(120s)
   with_server(() => race(Trial.after(steps), together))
+}
+
+// ## Tokens that end
+
+data Write { method: Str, path: Str, body: Str = "\{}", steward_of: Str? = none }
+
+// One for each route that writes. Each works after those before it.
+const writes: List<Write> = [
+  Write { method: "POST", path: "/agencies", body: `{"code":"roads","name":"Roads"}` },
+  Write { method: "POST", path: "/accounts", body: `{"name":"Jaan","role":"coordinator"}` },
+  Write { method: "POST", path: "/accounts/2/token" },
+  Write { method: "DELETE", path: "/accounts/2/token" },
+  Write {
+    method: "POST",
+    path: "/fields",
+    body: `{"code":"debt","name":"Debt","source":"tax"}`,
+    steward_of: "tax",
+  },
+  Write {
+    method: "PUT",
+    path: "/fields/debt/copies/roads",
+    body: `{"target_minutes":60}`,
+    steward_of: "roads",
+  },
+  Write {
+    method: "POST",
+    path: "/fields/debt/transfers",
+    body: `{"sender":"tax","receiver":"roads","schedule":["mon 12:00"],"duration_minutes":5}`,
+    steward_of: "roads",
+  },
+  Write {
+    method: "PUT",
+    path: "/fields/debt/transfers/1",
+    body: `{"schedule":["tue 12:00"],"duration_minutes":5}`,
+    steward_of: "roads",
+  },
+  Write { method: "PUT", path: "/fields/debt/copies/roads/approval" },
+  Write { method: "DELETE", path: "/fields/debt/copies/roads/approval" },
+  Write { method: "DELETE", path: "/fields/debt/transfers/1", steward_of: "roads" },
+  Write { method: "DELETE", path: "/fields/debt/copies/roads", steward_of: "roads" },
+  Write { method: "DELETE", path: "/fields/debt", steward_of: "tax" },
+]
+
+fn everything_saved() -> (List<Text>, List<List<Text?>>) {
+  (
+    saved_rows(),
+    test_db.rows("select a::text from account a union select g::text from agency g order by 1"),
+  )
+}
+
+test "no route saves a request that was under way when its token was revoked or replaced" {
+  ending = each("DELETE", "POST")
+  with_server(() => {
+    _ = join("tax")
+    expect writes.size == scenarios.served_routes().count(route => route.0 != "GET")
+
+    for write in writes {
+      id = add_account("Mari", write.steward_of)
+      slow = with_new_token("Mari", id).with_slow_body(1s)
+      (saved, reply) = tasks.all(
+        () => {
+          wait(200ms)
+          expect admin().call(ending, "/accounts/{id}/token", "").status() < 300
+          everything_saved()
+        },
+        () => slow.call(write.method, write.path, write.body),
+      )
+
+      expect reply.status() == 401 and everything_saved() == saved
+
+      // Only the token was wrong with it.
+      again = with_new_token("Mari", id).with_slow_body(1s)
+      expect again.call(write.method, write.path, write.body).status() < 300
+    }
+  })
 }
 
 // ## Every route
