@@ -32,6 +32,7 @@
    target.
 6. Coordinators are told of every transfer that would land an old value after a newer one.
 7. A steward changes only their own agency's entries, and can't approve them.
+8. No change takes effect after its token is revoked or replaced, even if it was already under way.
 
 ## Other rules
 - A field's source never changes. A field can be removed once it has no copies.

@@ -105,6 +105,8 @@ Only tested:
   are made at once have to end as some order of them does. Each quota is tried at its limit.
 - That each route asks for the right agency or role. Every route is tried as another agency's
   steward.
+- That a token which is revoked or replaced saves nothing more. Every route that writes is tried
+  with a request that was already under way.
 
 The database also refuses any copy or transfer that would write over a source, but a write made
 directly in SQL could leave an approved copy untraced. That runs are followed in order of landing is

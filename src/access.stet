@@ -19,39 +19,64 @@ pub type Role = steward | coordinator
 pub Role is Json
 pub Role is Row
 
-pub type Coordinator = Staff<Text>
+// The account that a request signed in to, and by which token. The admin's has no hash.
+pub type Login { account: Int, token_hash: [u8; 32]? }
+
+fn account_id(login: Login) -> Text { "{login.account}" }
 
 // The first coordinator, whom a migration adds.
-const admin_id: Str = "1"
+const admin = Login { account: 1, token_hash: none }
 
-data TokenOwner is Row { id: Int, role: Role }
+data Account is Row { id: Int, role: Role, agency: Text? }
 
 // The admin's token is a setting. Every other is stored, as its hash.
-pub fn sign_in(request: http.SignInRequest, admin_token: keys.Key) -> auth.SignIn<Text> {
+pub fn sign_in(request: http.SignInRequest, admin_token: keys.Key) -> auth.SignIn<Login> {
   proof = auth.verify_key("ADMIN_TOKEN", request.bearer(), admin_token) catch e {
     return auth.key_unavailable(e)
   }
 
   if proof is not none {
-    return auth.by_proof_lookup(proof, _ => :found(copy admin_id, Int(Role.coordinator)))
+    return auth.by_proof_lookup_with_id(
+      proof,
+      _ => :found(admin, Int(Role.coordinator)),
+      account_id,
+    )
   }
 
-  auth.by_hash(request.bearer(), hash => {
-    owner = Accounts.whole().find_by_token<TokenOwner>("token_hash", hash) else return :unknown
-    :found("{owner.id}", Int(owner.role))
-  })
+  auth.by_hash_with_id(request.bearer(), hash => {
+    owner = Accounts.whole().find_by_token<Account>("token_hash", hash) else return :unknown
+    :found(Login { account: owner.id, token_hash: hash }, Int(owner.role))
+  }, account_id)
+}
+
+// A token can end between a request's sign-in and its change, so the change's transaction looks
+// again.
+fn Login.current_account(self, edit tx: Tx) -> Account {
+  found = match @token_hash {
+    some(hash) => tx.one<Account>("select * from {Accounts.rows()} where token_hash = {hash}")
+    none => tx.find<Account>(Accounts.rows(), @account)
+  }
+
+  found else fail error.new(401, "that token has been revoked or replaced")
+}
+
+pub check Coordinator {}
+
+pub Coordinator is verbs.Caller<Login> {
+  checks = ["account"]
+  fn admit(take by: Staff<Login>, _given: (), edit tx: Tx) -> Coordinator {
+    _ = by.id.current_account(edit tx)
+    Coordinator {}
+  }
 }
 
 // A caller who wants to change an agency's entries.
 pub check Editor { role: Role, agency: Text? }
 
-data Account is Row { id: Int, role: Role, agency: Text? }
-
-pub Editor is verbs.Caller<Text> {
+pub Editor is verbs.Caller<Login> {
   checks = ["account"]
-  fn admit(take by: SignedIn<Text>, _given: (), edit tx: Tx) -> Editor {
-    id = by.id.to_int() else panic("sign_in only gives numbers as ids")
-    account = tx.find<Account>(Accounts.rows(), id) else fail error.forbidden()
+  fn admit(take by: SignedIn<Login>, _given: (), edit tx: Tx) -> Editor {
+    account = by.id.current_account(edit tx)
     Editor { role: account.role, agency: account.agency }
   }
 }

@@ -6,17 +6,17 @@ import server/db { Page, Tx }
 import server/http { Created, SignedIn }
 import server/row_ids { Id }
 import server/verbs { Verbs }
-import ./access { Agencies, Coordinator }
+import ./access { Agencies, Coordinator, Login }
 import ./inputs { Code, Name, Paging }
 
-pub fn add_routes(edit router: http.Router<Text>) {
+pub fn add_routes(edit router: http.Router<Login>) {
   router.read("GET /agencies", list_agencies)
   router.change("POST /agencies", add_agency)
 }
 
 data Agency is Json, Row { code: Id<Agencies>, name: Text }
 
-fn list_agencies(_: SignedIn<Text>, paging: Paging) -> Page<Agency> {
+fn list_agencies(_: SignedIn<Login>, paging: Paging) -> Page<Agency> {
   db.page<Agency>(access.agencies(), "code", paging.page())
 }
 

@@ -7,14 +7,14 @@ import server/http { SignedIn }
 import server/row
 import server/row_ids
 import server/verbs { Verbs }
-import ./access { Coordinator, Editor }
+import ./access { Coordinator, Editor, Login }
 import ./agencies
 import ./fields
 import ./inputs { Code, Paging }
 import ./network
 import ./outlook { TargetMinutes }
 
-pub fn add_routes(edit router: http.Router<Text>) {
+pub fn add_routes(edit router: http.Router<Login>) {
   router.query("GET /fields/:field/copies", list_copies)
   router.change("PUT /fields/:field/copies/:agency", put_copy, key: :ignored)
   router.change("DELETE /fields/:field/copies/:agency", remove_copy)
@@ -27,7 +27,7 @@ const max_copies_per_field = 1000
 pub data FieldCopy is Json, Row { agency: Code, target_minutes: TargetMinutes, is_approved: Bool }
 pub FieldCopy is row_ids.Searchable { skip agency }  // A reply only repeats it from the path.
 
-fn list_copies(_: SignedIn<Text>, edit tx: Tx, field: Code, paging: Paging) -> Page<FieldCopy> {
+fn list_copies(_: SignedIn<Login>, edit tx: Tx, field: Code, paging: Paging) -> Page<FieldCopy> {
   _ = fields.find(edit tx, field)
   tx.page<FieldCopy>(access.copies(field), "agency", paging.page())
 }

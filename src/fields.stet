@@ -7,11 +7,11 @@ import server/http { Created, SignedIn }
 import server/row
 import server/row_ids { Id }
 import server/verbs { Verbs }
-import ./access { Editor, Fields }
+import ./access { Editor, Fields, Login }
 import ./agencies
 import ./inputs { Code, Name, Paging }
 
-pub fn add_routes(edit router: http.Router<Text>) {
+pub fn add_routes(edit router: http.Router<Login>) {
   router.read("GET /fields", list_fields)
   router.query("GET /fields/:field", show_field)
   router.change("POST /fields", add_field)
@@ -27,11 +27,11 @@ pub fn find(edit tx: Tx, code: Code) -> Field {
     else fail error.not_found("no field has that code")
 }
 
-fn list_fields(_: SignedIn<Text>, paging: Paging) -> Page<Field> {
+fn list_fields(_: SignedIn<Login>, paging: Paging) -> Page<Field> {
   db.page<Field>(access.fields(), "code", paging.page())
 }
 
-fn show_field(_: SignedIn<Text>, edit tx: Tx, field: Code) -> Field { find(edit tx, field) }
+fn show_field(_: SignedIn<Login>, edit tx: Tx, field: Code) -> Field { find(edit tx, field) }
 
 data NewField is Json { code: Code, name: Name, source: Code }
 

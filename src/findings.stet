@@ -7,7 +7,7 @@ import server/db { Page }
 import server/http { SignedIn }
 import server/owned
 import server/verbs { Verbs }
-import ./access { Coordinator }
+import ./access { Coordinator, Login }
 import ./calendar { Time, week }
 import ./forecasts { OverwriteView }
 import ./horizon
@@ -15,7 +15,7 @@ import ./inputs { Code }
 import ./network { Network }
 import ./outlook
 
-pub fn add_routes(edit router: http.Router<Text>) {
+pub fn add_routes(edit router: http.Router<Login>) {
   router.read("GET /findings", list_findings)
   router.read("GET /fields/:field/findings", show_findings)
 }
@@ -69,7 +69,7 @@ fn list_findings(
   }
 }
 
-fn show_findings(_: SignedIn<Text>, request: http.Request, field: Code, span: Span) -> Findings {
+fn show_findings(_: SignedIn<Login>, request: http.Request, field: Code, span: Span) -> Findings {
   from = span.from else calendar.now()
   found = db.snapshot(tx => network.load(edit tx, field))
   request.compute(() => examine(found, from, span.weeks))

@@ -4,7 +4,7 @@ import server/db
 import server/http { SignedIn }
 import server/row_ids { Id }
 import server/verbs { Verbs }
-import ./access { Transfers }
+import ./access { Login, Transfers }
 import ./calendar { Time }
 import ./copies { FieldCopy }
 import ./harms { Overwrite }
@@ -13,7 +13,7 @@ import ./inputs { Code }
 import ./network { Network }
 import ./outlook { Outlook }
 
-pub fn add_routes(edit router: http.Router<Text>) {
+pub fn add_routes(edit router: http.Router<Login>) {
   router.read("GET /fields/:field/forecast", show_forecast)
 }
 
@@ -50,7 +50,7 @@ pub data OverwriteView is Json {
 }
 
 fn show_forecast(
-  _: SignedIn<Text>,
+  _: SignedIn<Login>,
   request: http.Request,
   field: Code,
   correction: Correction,

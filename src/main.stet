@@ -9,7 +9,7 @@ import system
 import server/config
 import server/db { Db, Tx }
 import server/http
-import ./access { Role }
+import ./access { Login, Role }
 import ./accounts
 import ./agencies
 import ./copies
@@ -29,7 +29,7 @@ spec fn is_being_changed(field: Str) -> Bool {
   network.source_of(field: field) returned _ and network.check_lineage never called
 }
 
-fn add_routes(edit router: http.Router<Text>) {
+fn add_routes(edit router: http.Router<Login>) {
   agencies.add_routes(edit router)
   accounts.add_routes(edit router)
   fields.add_routes(edit router)

@@ -7,14 +7,14 @@ import server/http { Created, SignedIn }
 import server/row
 import server/row_ids { Id }
 import server/verbs { Verbs }
-import ./access { Editor, Transfers }
+import ./access { Editor, Login, Transfers }
 import ./calendar { WeeklyTime }
 import ./fields
 import ./inputs { Code, Paging }
 import ./network
 import ./timetable { DurationMinutes }
 
-pub fn add_routes(edit router: http.Router<Text>) {
+pub fn add_routes(edit router: http.Router<Login>) {
   router.query("GET /fields/:field/transfers", list_transfers)
   router.change("POST /fields/:field/transfers", add_transfer)
   router.change("PUT /fields/:field/transfers/:id", reschedule)
@@ -36,7 +36,7 @@ pub data Transfer is Json, Row {
   duration_minutes: DurationMinutes,
 }
 
-fn list_transfers(_: SignedIn<Text>, edit tx: Tx, field: Code, paging: Paging) -> Page<Transfer> {
+fn list_transfers(_: SignedIn<Login>, edit tx: Tx, field: Code, paging: Paging) -> Page<Transfer> {
   _ = fields.find(edit tx, field)
   tx.page<Transfer>(access.transfers(field), "id", paging.page())
 }
