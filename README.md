@@ -55,7 +55,8 @@ coordinator for any. A list takes `limit` and `after`, which is the last page's 
 | `GET /fields/:field/findings` | anyone | `from`, now by default, and `weeks`, 1 to 53 and 53 by default |
 | `GET /findings` | coordinator | the same, for each field |
 
-Schedules are in Estonian time. Other times are RFC 3339, so write a `+` in a query as `%2B`.
+Schedules are in Estonian time. Other times are RFC 3339, so write a `+` in a query as `%2B`. A time
+in a query has to be in the years 2000 to 2999 in UTC, even if it came from a finding.
 
 - A **forecast** follows one correction. For each copy it has the run of its `first_arrival`, and
   `settles_at`, from when the copy holds it for good. The first is null if that doesn't happen in 69
@@ -74,23 +75,26 @@ its findings then take a few seconds and 100 to 150 MB. A run may take 4 weeks, 
 
 ## What's proved, and what's tested
 
+Each proof covers one step. The code that hands one step's answer to the next is only tested, so a
+whole forecast isn't proved.
+
 Proved, for every input:
-- Each transfer is followed between the copies that it names, with its own schedule and duration.
-- Each run that's followed lands exactly once, in its receiver, and delivers what its sender held in
-  the minute before it began. A copy holds what landed last. Which runs are due is only tested.
+- Each run that's followed lands exactly once, in its transfer's receiver, and delivers what the
+  sender held in the minute before it began. A copy holds what landed last. When the runs begin and
+  land is only tested.
 - Given what lands in a copy in the weeks that are followed, its first arrival and its worst delay
   are exact to the minute. It meets its target exactly when no correction is late in those weeks,
   and it isn't in doubt after them (see NOTES.md).
 - Given the same, every transfer that lands an old value after a newer one is found, and no other.
   Its `old_value` is its first such run, and `runs` counts them all.
-- The test for stopping early only passes if no old value can land again, whenever the later runs
-  are. Nor can one land after the 69 weeks in a copy that's found to have none upstream by then.
+- Once the server finds that no old value is left in a field, or none upstream of a copy after the
+  69 weeks, none can land there later. That it follows the runs until then is only tested.
 - The lineage check passes exactly when no transfer writes to the source, each reads from the source
   or an approved copy, and every approved copy has a chain of transfers from the source.
-- Routes only get the right to write a field's copies and transfers inside a function that then runs
-  that check, on what it reads of the same field after the change, and fails unless it passes. So
-  rules 3 and 4 are checked on every change. What the statements read and write is only tested.
-- A steward is only allowed to act for their own agency.
+- Every change to a field's copies or transfers is followed by that check, on the same field. That
+  the check reads the right rows, and that a change which fails it is undone, is only tested.
+- A steward who asks to act for another agency is refused. Knowing who the caller is, and keeping a
+  change to that agency's rows, is only tested.
 
 Only tested:
 - Turning schedules into runs. It's compared with a calendar of the tests' own, at every change of
