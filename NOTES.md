@@ -22,6 +22,20 @@
 - **Rule 6 can't be kept past those weeks.** A later arrival or overwrite isn't listed, or counted
   in `runs`. That only happens to a copy that's reported as never settling, and so as missing its
   target.
+- **Should agencies share a field's quotas?** They do, and a copy counts before it's approved. So
+  with three transfers one steward can use all 25,000 weekly runs, and no other agency can register
+  a transfer until a coordinator removes one. Nor can three agencies each copy a field every minute.
+  The alternative is a share for each agency.
+- **Should one account's use of the server be limited?** It isn't. A steward who keeps asking for a
+  full field's findings, dozens at once, can use 2 GB, and make a coordinator's page of ten such
+  fields time out. The alternative is a rate limit, which would also hold up an honest bulk reader.
+- **What should revoking the admin's token do?** `DELETE /accounts/1/token` answers 204, but the
+  token in `ADMIN_TOKEN` only ends when that setting changes. And a coordinator can give account 1 a
+  second token, which outlasts that change and only ends by that route. So after a leak, do both,
+  and replace the other accounts' tokens. The alternative is to refuse both token routes for it.
+- **Should a late retry change a copy's target?** It does, since that `PUT` ignores an
+  `idempotency-key`. So it can undo a newer target, or bring a removed copy back, unapproved. The
+  alternative is to repeat the first reply, as a transfer's routes do.
 
 ## Rules that must always hold
 1. A transfer carries only what had arrived before it began.
@@ -48,5 +62,4 @@
 - Copies that aren't approved yet are forecast too, so that a coordinator can look first.
 - A transfer that lands an old value after the correction has arrived is reported even if another
   had already undone the correction.
-- Agencies and accounts are never removed. The token in `ADMIN_TOKEN` only ends when that setting
-  changes.
+- Agencies and accounts are never removed.
