@@ -68,10 +68,17 @@ in a query has to be in the years 2000 to 2999 in UTC, even if it came from a fi
   `new_value`, and how many of the transfer's `runs` do that.
 
 A change that breaks a rule gets 409, with a `code`: `writes_to_source`, `untraced_copy`,
-`unapproved_sender`, `no_copy`, `still_copied`, `code_taken` or `over_quota`. An agency may be the
-source of 10,000 fields. A field may have 1,000 copies, 2,000 transfers and 25,000 runs a week, and
-its findings then take a few seconds and 100 to 150 MB. A run may take 4 weeks, and a target may be
-52.
+`unapproved_sender`, `no_copy`, `still_copied`, `code_taken` or `over_quota`.
+
+## Limits
+
+- An agency may be the source of 10,000 fields. A run may take 4 weeks, and a target may be 52.
+- A field may have 1,000 copies, 2,000 transfers and 25,000 runs a week, and its findings then take
+  a few seconds and 100 to 150 MB.
+- Agencies share a field's quotas, and a copy counts before it's approved. So one steward can use
+  them up, until a coordinator removes a transfer.
+- There's no rate limit. A caller who asks for a full field's findings dozens of times at once can
+  use 2 GB and make other requests time out, until a coordinator revokes their token.
 
 ## What's proved, and what's tested
 
