@@ -1,6 +1,7 @@
 // These tests run the real server beside an empty database, on a simulated network and clock.
 import json
 import keys { FakeKeys }
+import sql
 import tasks
 import server/access_test { Customer }
 import server/db { Db, Schema }
@@ -104,6 +105,45 @@ test "a coordinator can't outlast their token by asking for a new one as it's re
 
     expect reply.status() == 401
     expect test_db.rows("select id from account where token_hash is not null") == []
+  })
+}
+
+test "the admin's token can't be revoked or replaced, since it's a setting" {
+  with_server(() => {
+    (tax, mari) = (join("tax"), with_new_token("Mari", add_account("Mari", none)))
+    saved = everything_saved()
+    for method in ["DELETE", "POST"] {
+      for coordinator in [admin(), mari] {
+        reply = coordinator.call(method, "/accounts/1/token", "")
+        expect is_conflict(reply, "token_is_setting")
+        expect reply.contains("change ADMIN_TOKEN") and not reply.body.contains(`"token"`)
+      }
+
+      expect tax.call(method, "/accounts/1/token", "").status() == 403
+    }
+
+    expect everything_saved() == saved
+    expect admin().get("/accounts").int_at("items.size") == 3
+
+    // Any other coordinator's can.
+    expect admin().delete("/accounts/3/token").status() == 204
+    expect mari.get("/accounts").status() == 401
+  })
+}
+
+test "a second token that the admin's account was once given ends with the upgrade" {
+  // These were the tables while that could happen.
+  old_steps = database.Migrations.steps[..9]
+  rows: List<Sql> = [
+    "update account set token_hash = sha256('the-second-token-of-the-admin') where id = 1",
+    "insert into agency values ('tax', 'Tax')",
+    "insert into account values (2, 'Mari', 'steward', 'tax', sha256('the-token-of-a-steward'))",
+  ]
+
+  test_db.run(main, old_steps, inserts: rows, () => {
+    expect with_token("Mari", "the-token-of-a-steward").get("/agencies").status() == 200
+    expect admin().get("/accounts").status() == 200
+    expect with_token("thief", "the-second-token-of-the-admin").get("/agencies").status() == 401
   })
 }
 
