@@ -685,6 +685,54 @@ test "three drawn changes at once end as some order of them does" (
 
 // ## Tokens that end
 
+// Account 1 is the admin's, 2 another coordinator's, and 3 a steward's.
+type AccountId = Int where 1 <= it <= 3
+type TokenChange = replace(AccountId) | revoke(AccountId) | change_setting
+
+data Issued { account: AccountId, token: Text, has_ended: Bool = false }
+
+// It goes by what the caller is told, and not by which accounts the server ought to refuse.
+test "a token signs in until it's said to be revoked or replaced, and never after" (
+  changes: [TokenChange; 8],
+) {
+  with_server(() => {
+    _ = (add_agency("tax"), add_account("Mari", none), add_account("Jaan", "tax"))
+    var setting: Text = admin_token
+    var issued: List<Issued> = [Issued { account: 1, token: setting }]
+    for at, change in changes {
+      caller = with_token("admin", setting)
+      (account, is_done, token): (AccountId, Bool, Text?) = match change {
+        :replace(id) => {
+          reply = caller.post("/accounts/{id}/token", "")
+          (
+            id,
+            reply.status() == 201,
+            if reply.status() == 201 { reply.text_at("token") } else { none },
+          )
+        }
+        :revoke(id) => (id, caller.delete("/accounts/{id}/token").status() == 204, none)
+        :change_setting => {
+          setting = "{admin_token} {at}"
+          Keys.put("ADMIN_TOKEN", setting)
+          start([])
+          (1, true, setting)
+        }
+      }
+
+      expect is_done or account == 1
+      for edit earlier in issued {
+        if is_done and earlier.account == account { earlier.has_ended = true }
+      }
+
+      if token is some(new) { issued.push(Issued { account, token: new }) }
+      for one in issued {
+        status = with_token("holder", one.token).get("/agencies").status()
+        expect status == if one.has_ended { 401 } else { 200 }
+      }
+    }
+  })
+}
+
 data Write { method: Str, path: Str, body: Str = "\{}", steward_of: Str? = none }
 
 // One for each route that writes. Each works after those before it.
