@@ -1,10 +1,6 @@
 # Notes
 
 ## Open questions about the spec
-- **What should revoking the admin's token do?** `DELETE /accounts/1/token` answers 204, but the
-  token in `ADMIN_TOKEN` only ends when that setting changes. And a coordinator can give account 1 a
-  second token, which outlasts that change and only ends by that route. So after a leak, do both,
-  and replace the other accounts' tokens. The alternative is to refuse both token routes for it.
 - **Should a late retry change a copy's target?** It does, since that `PUT` ignores an
   `idempotency-key`. So it can undo a newer target, or bring a removed copy back, unapproved. The
   alternative is to repeat the first reply, as a transfer's routes do.
@@ -20,6 +16,9 @@
    weeks that are followed. A copy where that could happen later is reported as missing its target.
 7. A steward changes only their own agency's entries, and can't approve them.
 8. No change takes effect after its token is revoked or replaced, even if it was already under way.
+9. Once an account's token is said to be revoked or replaced, no earlier token of that account signs
+   in again.
+10. Only the present `ADMIN_TOKEN` signs in to account 1.
 
 ## Other rules
 - Schedules follow Estonian clocks, with summer time. A run at a time that the clocks skip begins an

@@ -70,6 +70,19 @@ in a query has to be in the years 2000 to 2999 in UTC, even if it came from a fi
 A change that breaks a rule gets 409, with a `code`: `writes_to_source`, `untraced_copy`,
 `unapproved_sender`, `no_copy`, `still_copied`, `code_taken` or `over_quota`.
 
+## After a leak
+
+For most accounts, `DELETE /accounts/:id/token` ends the token, and `POST` replaces it. Account 1's
+only token is `ADMIN_TOKEN`, so both routes refuse it with 409 `token_is_setting`. To end that one,
+change the setting to a new random value, and restart every server.
+
+A thief with a coordinator's token, such as `ADMIN_TOKEN`, can add accounts and give a token to any
+other, even one that you've just revoked. So if one of those leaks:
+1. Stop every server. Change `ADMIN_TOKEN`, and start one server that only you can reach.
+2. Page through `GET /accounts`, and revoke the token of every account but the first.
+3. Hand out new tokens for the accounts that you know, and start the other servers with the new
+   setting.
+
 ## Limits
 
 - An agency may be the source of 10,000 fields. A run may take 4 weeks, and a target may be 52.
@@ -118,7 +131,9 @@ Only tested:
   steward.
 - That a token which is revoked or replaced saves nothing more. Every route that writes is tried
   with a request that was already under way.
+- That such a token never signs in again. Every token is tried after each of a generated sequence of
+  replacements, revocations and changes of `ADMIN_TOKEN`.
 
-The database also refuses any copy or transfer that would write over a source, but a write made
-directly in SQL could leave an approved copy untraced. That runs are followed in order of landing is
-checked as the program runs.
+The database also refuses a stored token for account 1, and any copy or transfer that would write
+over a source. But a write made directly in SQL could leave an approved copy untraced. That runs are
+followed in order of landing is checked as the program runs.

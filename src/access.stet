@@ -70,6 +70,27 @@ pub Coordinator is verbs.Caller<Login> {
   }
 }
 
+// A coordinator who may replace or revoke the token of the account in the path.
+pub check TokenKeeper { account: Int }
+
+data AccountInPath { id: Int }
+
+// It refuses here, and not in a handler, so that no idempotency key can get an earlier reply.
+pub TokenKeeper is verbs.Caller<Login> {
+  checks = ["account"]
+  fn admit(take by: Staff<Login>, given: AccountInPath, edit tx: Tx) -> TokenKeeper {
+    _ = by.id.current_account(edit tx)
+    if given.id == admin.account {
+      fail error.conflict(
+        "that account's token is a setting, so change ADMIN_TOKEN and restart every server",
+        code: "token_is_setting",
+      )
+    }
+
+    TokenKeeper { account: given.id }
+  }
+}
+
 // A caller who wants to change an agency's entries.
 pub check Editor { role: Role, agency: Text? }
 
@@ -108,6 +129,10 @@ Accounts is tables.Shared {
 }
 
 pub fn accounts(_: Coordinator) -> sql.Writable<Accounts, sql.Everyone> { Accounts.rows() }
+
+pub fn account_of(keeper: TokenKeeper) -> sql.Writable<Accounts, sql.Everyone> {
+  Accounts.rows().restrict_to("id = {keeper.account}")
+}
 
 pub type Agencies {}
 

@@ -7,7 +7,7 @@ import server/db { Page, Tx }
 import server/http { Created }
 import server/row
 import server/verbs { Verbs }
-import ./access { Coordinator, Login, Role }
+import ./access { Coordinator, Login, Role, TokenKeeper }
 import ./agencies
 import ./inputs { Code, Name, Paging }
 
@@ -43,14 +43,12 @@ fn add_account(coordinator: Coordinator, edit tx: Tx, new: NewAccount) -> Create
 }
 
 // The account's last token stops working.
-fn replace_token(coordinator: Coordinator, edit tx: Tx, id: Int) -> http.Response {
+fn replace_token(keeper: TokenKeeper, edit tx: Tx, id: Int) -> http.Response {
   token = auth.new_token()
-  tx.must_change(
-    "update {access.accounts(coordinator)} set token_hash = {token.hash} where id = {id}"
-  )
+  tx.must_change("update {access.account_of(keeper)} set token_hash = {token.hash} where id = {id}")
   http.json_with_token(201, "token", token)
 }
 
-fn revoke_token(coordinator: Coordinator, edit tx: Tx, id: Int) {
-  tx.must_change("update {access.accounts(coordinator)} set token_hash = null where id = {id}")
+fn revoke_token(keeper: TokenKeeper, edit tx: Tx, id: Int) {
+  tx.must_change("update {access.account_of(keeper)} set token_hash = null where id = {id}")
 }

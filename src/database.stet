@@ -72,5 +72,13 @@ pub Migrations is db.Schema {
       "approve_copies",
       "alter table field_copy add column is_approved boolean not null default false",
     ),
+    // The admin's token is a setting, and a stored one would outlast a change of it.
+    db.step(
+      "admin_has_no_stored_token",
+      """
+        update account set token_hash = null where id = 1;
+        alter table account add constraint admin_has_no_stored_token check (id <> 1 or token_hash is null)
+        """,
+    ),
   ]
 }

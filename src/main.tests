@@ -144,6 +144,12 @@ test "a second token that the admin's account was once given ends with the upgra
     expect with_token("Mari", "the-token-of-a-steward").get("/agencies").status() == 200
     expect admin().get("/accounts").status() == 200
     expect with_token("thief", "the-second-token-of-the-admin").get("/agencies").status() == 401
+
+    // Nor can an older server that's still running give it another.
+    with db.Pool = db.new_pool(), Db = test_db.of_scene() {
+      expect db.execute("update account set token_hash = sha256('another') where id = 1") fails _
+      expect db.execute("update account set token_hash = sha256('another') where id = 2") == 1
+    }
   })
 }
 
