@@ -812,6 +812,43 @@ test "no route saves a request that was under way when its token was revoked or 
   })
 }
 
+// ## Retries
+
+fn with_key(client: TestClient, key: Str) -> TestClient {
+  client.with_header("idempotency-key", key)
+}
+
+fn copies_listed() -> Text { admin().get("/fields/address/copies").json_at("items") }
+
+test "a late retry doesn't undo a newer target, or bring a removed copy back" {
+  with_server(() => {
+    (_, tax) = (join_as_source(), join("tax"))
+    first = put_copy(with_key(tax, "A"), "tax", 1440)
+    expect first.int_at("target_minutes") == 1440
+    expect add_transfer(tax, "business", "tax", ["tue 02:00"], 30).status() == 201
+    expect put_copy(with_key(tax, "B"), "tax", 60).status() == 200
+
+    late = put_copy(with_key(tax, "A"), "tax", 1440)
+    expect late.status() == 200 and late.body == first.body
+    expect copies_listed() == `[{"agency":"tax","target_minutes":60,"is_approved":false}]`
+    foreseen = forecast("2027-03-01T09:00:00Z")
+    expect foreseen.int_at("copies.0.delay_minutes") == 930
+    expect foreseen.json_at("copies.0.meets_target") == "false"
+
+    expect is_conflict(put_copy(with_key(tax, "A"), "tax", 5), "key_reused")
+    expect copies_listed() == `[{"agency":"tax","target_minutes":60,"is_approved":false}]`
+
+    expect tax.delete("/fields/address/copies/tax").status() == 204
+    later = put_copy(with_key(tax, "A"), "tax", 1440)
+    expect later.status() == 200 and later.body == first.body
+    expect copies_listed() == "[]"
+
+    // With no key, each one takes effect.
+    for target in [1440, 60, 1440] { expect put_copy(tax, "tax", target).status() == 200 }
+    expect copies_listed() == `[{"agency":"tax","target_minutes":1440,"is_approved":false}]`
+  })
+}
+
 // ## Every route
 // These find the routes by themselves, including any that are added later.
 
