@@ -849,6 +849,80 @@ test "a late retry doesn't undo a newer target, or bring a removed copy back" {
   })
 }
 
+// Each write is repeated after every later one, and those include the ones that undo it.
+test "no route takes a repeat as a new write, except to hand out a token" {
+  with_server(() => {
+    _ = join("tax")
+    expect writes.size == scenarios.served_routes().count(route => route.0 != "GET")
+
+    var firsts = List<Reply>()
+    for latest in writes {
+      firsts.push(latest.send_with_key("key-{firsts.size}"))
+      for at, first in firsts {
+        (write, saved) = (writes[at], everything_saved())
+        again = write.send_with_key("key-{at}")
+        expect first.status() < 300
+        if write.method == "POST" and write.path.ends_with("/token") {
+          expect again.text_at("token") != first.text_at("token")
+          continue
+        }
+
+        if write.shows_removed_row() {
+          expect is_conflict(again, "already_done")
+        } else {
+          expect (again.status(), again.body) == (first.status(), first.body)
+        }
+
+        different = Write { ..write, body: "{write.body} " }
+        expect is_conflict(different.send_with_key("key-{at}"), "key_reused")
+        expect everything_saved() == saved
+      }
+    }
+  })
+}
+
+fn Write.send_with_key(self, key: Str) -> Reply {
+  with_key(admin(), key).call(@method, @path, @body)
+}
+
+// Whether its reply had a field or a transfer that isn't there any more.
+fn Write.shows_removed_row(self) -> Bool {
+  if @path == "/fields" { return test_db.rows("select code from field") == [] }
+  @method != "DELETE"
+    and @path.contains("/transfers")
+    and test_db.rows("select id from transfer") == []
+}
+
+test "a copy's key lasts for a day as a transfer's does, through a restart and repeats at once" {
+  with_server(() => {
+    (_, tax) = (join_as_source(), join_with_copy("tax"))
+    _ = add_transfer(tax, "business", "tax")
+    (path, older, newer) = each(
+      ("/fields/address/copies/tax", `{"target_minutes":90}`, `{"target_minutes":60}`),
+      (
+        "/fields/address/transfers/1",
+        `{"schedule":["tue 12:00"],"duration_minutes":90}`,
+        `{"schedule":["tue 12:00"],"duration_minutes":60}`,
+      ),
+    )
+
+    retrying = with_key(tax, "A")
+    twins = tasks.map_index(3, _ => retrying.put(path, older))
+    expect twins.all(twin => twin.status() == 200 and twin.body == twins[0].body)
+    with_older = saved_rows()
+    expect tax.put(path, newer).status() == 200
+    with_newer = saved_rows()
+
+    kill()
+    start([])
+    scenarios.move_clock(24h - 1m)
+    expect retrying.put(path, older).body == twins[0].body and saved_rows() == with_newer
+
+    scenarios.move_clock(2m)
+    expect retrying.put(path, older).status() == 200 and saved_rows() == with_older
+  })
+}
+
 // ## Every route
 // These find the routes by themselves, including any that are added later.
 
