@@ -1,9 +1,10 @@
 # Notes
 
 ## Open questions about the spec
-- **Should a late retry change a copy's target?** It does, since that `PUT` ignores an
-  `idempotency-key`. So it can undo a newer target, or bring a removed copy back, unapproved. The
-  alternative is to repeat the first reply, as a transfer's routes do.
+- **What should a repeated revocation say, if the account has had a new token since?** With the same
+  `idempotency-key` it gets its first 204 and ends nothing, by rule 11, so the new token still
+  works. We take rule 9 to be about the tokens from before the first request. The alternative is to
+  answer that repeat with 409.
 
 ## Rules that must always hold
 1. A transfer carries only what had arrived before it began.
@@ -19,6 +20,8 @@
 9. Once an account's token is said to be revoked or replaced, no earlier token of that account signs
    in again.
 10. Only the present `ADMIN_TOKEN` signs in to account 1.
+11. A write that's repeated with its idempotency key, in the 24 hours that a key lasts, never takes
+    effect twice, on any route but the one that hands out a token.
 
 ## Other rules
 - Schedules follow Estonian clocks, with summer time. A run at a time that the clocks skip begins an

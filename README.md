@@ -70,6 +70,22 @@ in a query has to be in the years 2000 to 2999 in UTC, even if it came from a fi
 A change that breaks a rule gets 409, with a `code`: `writes_to_source`, `untraced_copy`,
 `unapproved_sender`, `no_copy`, `still_copied`, `code_taken` or `over_quota`.
 
+## Retrying a write
+
+Give each write a new, random `idempotency-key` header. If you get no reply, or a 5xx, send the very
+same request again with the same key, from the same account. A key lasts 24 hours from the write,
+and in that time:
+- A repeat changes nothing. It gets the first reply, with the header `x-already-done`, even if that
+  is out of date. But if the reply had a field or a transfer that has since been removed, it gets
+  409 `already_done`.
+- A different request with that key gets 409 `key_reused`.
+- A write that was refused doesn't use up its key.
+
+After 24 hours, or with no key, a retry is a new write, and can undo a later one.
+
+The one exception is `POST /accounts/:id/token`, which ignores the key, since tokens aren't stored.
+Each retry hands out a new token, and ends the one before.
+
 ## After a leak
 
 For most accounts, `DELETE /accounts/:id/token` ends the token, and `POST` replaces it. Account 1's
@@ -79,7 +95,8 @@ change the setting to a new random value, and restart every server.
 A thief with a coordinator's token, such as `ADMIN_TOKEN`, can add accounts and give a token to any
 other, even one that you've just revoked. So if one of those leaks:
 1. Stop every server. Change `ADMIN_TOKEN`, and start one server that only you can reach.
-2. Page through `GET /accounts`, and revoke the token of every account but the first.
+2. Page through `GET /accounts`, and revoke the token of every account but the first. Don't reuse
+   an `idempotency-key`, since a repeat gets its 204 and revokes nothing.
 3. Hand out new tokens for the accounts that you know, and start the other servers with the new
    setting.
 
@@ -133,6 +150,8 @@ Only tested:
   with a request that was already under way.
 - That such a token never signs in again. Every token is tried after each of a generated sequence of
   replacements, revocations and changes of `ADMIN_TOKEN`.
+- That a repeat with its key changes nothing. Every route that writes is repeated after each later
+  write, including the one that undoes it. The 24 hours are tried on a copy and on a transfer.
 
 The database also refuses a stored token for account 1, and any copy or transfer that would write
 over a source. But a write made directly in SQL could leave an approved copy untraced. That runs are

@@ -16,7 +16,7 @@ import ./outlook { TargetMinutes }
 
 pub fn add_routes(edit router: http.Router<Login>) {
   router.query("GET /fields/:field/copies", list_copies)
-  router.change("PUT /fields/:field/copies/:agency", put_copy, key: :ignored)
+  router.change("PUT /fields/:field/copies/:agency", put_copy)
   router.change("DELETE /fields/:field/copies/:agency", remove_copy)
   router.change("PUT /fields/:field/copies/:agency/approval", approve)
   router.change("DELETE /fields/:field/copies/:agency/approval", withdraw_approval)
