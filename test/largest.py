@@ -13,9 +13,11 @@ TOKEN = secrets.token_hex(16)
 FIELD = "/fields/address"
 
 
-def call(method, path, body=None, status=200):
+def call(method, path, body=None, status=200, key=None):
     connection = http.client.HTTPConnection("127.0.0.1", int(os.environ["PORT"]), timeout=120)
     headers = {"authorization": f"Bearer {TOKEN}", "content-type": "application/json"}
+    if key is not None:
+        headers["idempotency-key"] = key
     connection.request(method, path, None if body is None else json.dumps(body), headers)
     reply = connection.getresponse()
     text = reply.read()
@@ -72,6 +74,14 @@ def add_loops(copies):
         add_transfer(copies[transfers_left], copies[transfers_left - 1], minutes, 1)
 
 
+def retry_target(copy):
+    path, longest = f"{FIELD}/copies/{copy}", {"target_minutes": 52 * WEEK}
+    first = call("PUT", path, longest, key="A")
+    call("PUT", path, {"target_minutes": 60}, key="B")
+    assert call("PUT", path, longest, key="A") == first
+    assert call("GET", f"{FIELD}/copies?limit=1")["items"] == [{**first, "target_minutes": 60}]
+
+
 def check():
     copies = fill()
     last = timed_get(f"{FIELD}/forecast?corrected_at=2027-01-03T21:59:00Z")["copies"][-1]
@@ -83,6 +93,7 @@ def check():
     assert call("PUT", f"{FIELD}/copies/spare", {"target_minutes": 1}, 409)["code"] == "over_quota"
     longer = {"schedule": ["mon 00:00", "mon 00:01"], "duration_minutes": 1}
     assert call("PUT", f"{FIELD}/transfers/1", longer, 409)["code"] == "over_quota"
+    retry_target(copies[0])
 
     forecast = timed_get(f"{FIELD}/forecast?corrected_at=2027-01-03T21:59:00Z")
     assert all(held["settles_at"] is None for held in forecast["copies"])
