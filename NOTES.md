@@ -1,10 +1,7 @@
 # Notes
 
 ## Open questions about the spec
-- **What should a repeated revocation say, if the account has had a new token since?** With the same
-  `idempotency-key` it gets its first 204 and ends nothing, by rule 11, so the new token still
-  works. We take rule 9 to be about the tokens from before the first request. The alternative is to
-  answer that repeat with 409.
+None.
 
 ## Rules that must always hold
 1. A transfer carries only what had arrived before it began.
@@ -15,13 +12,17 @@
    target.
 6. Coordinators are told of every transfer that would land an old value after a newer one in the
    weeks that are followed. A copy where that could happen later is reported as missing its target.
-7. A steward changes only their own agency's entries, and can't approve them.
+7. A steward changes only their own agency's entries, unless they apply a proposal that the others
+   have consented to. They can't approve a copy.
 8. No change takes effect after its token is revoked or replaced, even if it was already under way.
 9. Once an account's token is said to be revoked or replaced, no earlier token of that account signs
    in again.
 10. Only the present `ADMIN_TOKEN` signs in to account 1.
 11. A write that's repeated with its idempotency key, in the 24 hours that a key lasts, never takes
     effect twice, on any route but the one that hands out a token.
+12. A proposal changes none of its field's forecasts or findings until it's applied. Then it takes
+    effect whole and once, and they're exactly those that it showed.
+13. No proposal changes an agency's transfers unless that agency's consent stands when it's applied.
 
 ## Other rules
 - Schedules follow Estonian clocks, with summer time. A run at a time that the clocks skip begins an
@@ -52,3 +53,16 @@
 - A transfer that lands an old value after the correction has arrived is reported even if another
   had already undone the correction.
 - Agencies and accounts are never removed.
+- A revocation that's repeated with its key gets its first 204, and doesn't end a token that has been
+  handed out since.
+- Any other change to a field's copies, targets, approvals or transfers makes its open proposals
+  outdated for good. A write that's refused, or that leaves everything as it was, doesn't. Nor does
+  one that only puts a schedule's times in another order, or applying a proposal that changes nothing.
+- A proposal needs the consent of each agency that receives a transfer that it names, even if it
+  reschedules that transfer to the times that it already has.
+- A consent lapses once the token that last gave it no longer signs in. One that was given with
+  `ADMIN_TOKEN` doesn't come back if the setting is later changed back.
+- Any of an agency's stewards, or a coordinator, may withdraw its consent, whoever gave it.
+  Withdrawing one that isn't there gets 204.
+- A proposal's title can't be empty. Its outdated proposals count toward an account's quota.
+- A 403, or the 404 for a consent that isn't needed, comes before `outdated` or `already_applied`.
