@@ -849,6 +849,17 @@ test "a late retry doesn't undo a newer target, or bring a removed copy back" {
   })
 }
 
+test "a repeated revocation gets its first 204, and doesn't end a token handed out since" {
+  with_server(() => {
+    (tax, revoking) = (join("tax"), with_key(admin(), "K"))
+    expect revoking.delete("/accounts/2/token").status() == 204
+    again = with_new_token("again", 2)
+
+    expect revoking.delete("/accounts/2/token").status() == 204
+    expect tax.get("/agencies").status() == 401 and again.get("/agencies").status() == 200
+  })
+}
+
 // Each write is repeated after every later one, and those include the ones that undo it.
 test "no route takes a repeat as a new write, except to hand out a token" {
   with_server(() => {
