@@ -91,14 +91,14 @@ pub TokenKeeper is verbs.Caller<Login> {
   }
 }
 
-// A caller who wants to change an agency's entries.
-pub check Editor { role: Role, agency: Text? }
+// A caller who wants to change an agency's entries, or a proposal.
+pub check Editor { account: Int, role: Role, agency: Text? }
 
 pub Editor is verbs.Caller<Login> {
   checks = ["account"]
   fn admit(take by: SignedIn<Login>, _given: (), edit tx: Tx) -> Editor {
     account = by.id.current_account(edit tx)
-    Editor { role: account.role, agency: account.agency }
+    Editor { account: account.id, role: account.role, agency: account.agency }
   }
 }
 
@@ -116,6 +116,22 @@ pub fn Editor.act_for(self, agency: Str) -> Mandate {
 
   if not is_allowed { fail error.forbidden("that belongs to another agency") }
   Mandate { agency }
+}
+
+// Permission to make, apply and delete one account's proposals.
+pub check Authorship { pub readonly account: Int }
+
+pub fn Editor.as_author(self) -> Authorship { Authorship { account: @account } }
+
+pub fn Editor.act_as(self, author: Int) -> Authorship {
+  claim succeeds == (@role is :coordinator or @account == author)
+  claim if succeeds { result.account == author }
+
+  if @role is :steward and @account != author {
+    fail error.forbidden("that is another account's proposal")
+  }
+
+  Authorship { account: author }
 }
 
 // ## Tables
@@ -203,4 +219,22 @@ pub fn transfers(field: Str) -> sql.Rows<Transfers> {
 
 pub fn transfers_to(mandate: Mandate, field: Str) -> sql.Writable<Transfers, sql.Everyone> {
   Transfers.rows().restrict_to("field = {field} and receiver = {mandate.agency}")
+}
+
+pub type Proposals {}
+
+Proposals is tables.Shared {
+  name = "proposal"
+  fixed = ["field", "author", "title", "changes"]
+}
+
+pub Proposals is row_ids.Table {
+  Key = Int
+  fn column() -> row_ids.Column { Proposals.whole().ids_in("id") }
+}
+
+pub fn proposals() -> sql.Rows<Proposals> { Proposals.rows().read_only() }
+
+pub fn proposals_of(author: Authorship, field: Str) -> sql.Writable<Proposals, sql.Everyone> {
+  Proposals.rows().restrict_to("field = {field} and author = {author.account}")
 }

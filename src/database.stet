@@ -80,5 +80,18 @@ pub Migrations is db.Schema {
         alter table account add constraint admin_has_no_stored_token check (id <> 1 or token_hash is null)
         """,
     ),
+    db.step(
+      "create_proposal",
+      """
+        create table proposal (
+          id bigserial primary key,
+          field text not null references field on delete cascade,
+          author bigint not null references account,
+          title text not null,
+          changes text not null,
+          status text not null default 'open');
+        create index proposal_by_field on proposal (field, id)
+        """,
+    ),
   ]
 }

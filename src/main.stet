@@ -18,6 +18,7 @@ import ./fields
 import ./findings
 import ./forecasts
 import ./network
+import ./proposals
 import ./transfers
 
 // A field's copies and transfers are only written by way of the function that checks its lineage.
@@ -35,6 +36,7 @@ fn add_routes(edit router: http.Router<Login>) {
   fields.add_routes(edit router)
   copies.add_routes(edit router)
   transfers.add_routes(edit router)
+  proposals.add_routes(edit router)
 
   // Following a large field can take seconds, so these give way to other requests.
   router.with(http.Options { slow: :cut }, group => {

@@ -10,6 +10,7 @@ import server/scenarios { Reply, TestClient, anonymous, as_user, kill, start, wa
 import server/test_db
 import ./model
 import ./register { Agency, Register, Request, Step }
+import ./calendar
 
 with scenarios
 
@@ -551,6 +552,143 @@ test "coordinators page through the findings of every field" {
   })
 }
 
+// ## Proposals
+
+data Stewards { tax: TestClient, health: TestClient, police: TestClient }
+
+// Health copies the address from tax a quarter of an hour too early. Police have no copy. Their
+// accounts are 3, 4 and 5.
+fn add_late_health() -> Stewards {
+  _ = join_as_source()
+  (tax, health) = (join_with_copy("tax", 1600), join_with_copy("health", 1700))
+  _ = connect("business", "tax", daily("02:00").map(due => due[..]), 30)
+  _ = connect("tax", "health", daily("02:15").map(due => due[..]), 20)
+  Stewards { tax, health, police: join("police") }
+}
+
+fn daily(time: Str) -> List<Text> { calendar.Weekday.all.map(day => "{day.name} {time}") }
+
+fn timing_of(schedule: [Text], minutes: Int) -> Text {
+  `"schedule":` + json.encode(schedule) + `,"duration_minutes":` + "{minutes}"
+}
+
+fn adding(sender: Str, receiver: Str, schedule: [Text] = daily("03:00")) -> Text {
+  "\{\"sender\":\"{sender}\",\"receiver\":\"{receiver}\",{timing_of(schedule, 10)}}"
+}
+
+fn moving(id: Int, time: Str, minutes: Int) -> Text {
+  "\{\"id\":{id},{timing_of(daily(time), minutes)}}"
+}
+
+// Each list is given as the JSON between its brackets, and is left out if that's empty.
+fn propose(author: TestClient, add: Str = "", reschedule: Str = "", remove: Str = "") -> Reply {
+  var body = `{"title":"A cure"`
+  for (name, entries) in [("add", add), ("reschedule", reschedule), ("remove", remove)] {
+    if not entries.is_empty() { body.add(",\"{name}\":[{entries}]") }
+  }
+
+  author.post("/fields/address/proposals", body + "}")
+}
+
+// The ticket's proposal P, which fills tax before health reads from it.
+fn propose_earlier(author: TestClient) -> Reply {
+  propose(author, reschedule: moving(1, "01:30", 30))
+}
+
+fn path_of(proposal: Reply) -> Text { "/fields/address/proposals/{proposal.int_at("id")}" }
+fn proposals_listed() -> Reply { admin().get("/fields/address/proposals") }
+
+test "anyone may propose and read a change to any transfer, and only its author deletes it" {
+  with_server(() => {
+    Stewards { tax, health, police } = add_late_health()
+    saved = saved_rows()
+    first = propose(police, adding("business", "health"), moving(1, "01:30", 30), "2")
+    expect first.status() == 201 and saved_rows() == saved
+    expect (first.text_at("title"), first.int_at("author")) == ("A cure", 5)
+    expect first.json_at("add") == `[{"id":3,` + adding("business", "health")[1..] + "]"
+    expect first.json_at("reschedule") == "[{moving(1, "01:30", 30)}]"
+    expect first.json_at("remove") == "[2]" and first.text_at("status") == "open"
+    expect tax.get(path_of(first)).body == first.body
+
+    second = propose_earlier(health)
+    expect second.json_at("add") == "[]" and second.json_at("remove") == "[]"
+    page = tax.get("/fields/address/proposals?limit=1")
+    expect page.json_at("items") == "[{first.body}]"
+    expect tax.get("/fields/address/proposals?after={page.text_at("next")}").json_at("items")
+      == "[{second.body}]"
+
+    for other in [tax, add_steward("police", "Mari")] {
+      expect other.delete(path_of(first)).status() == 403
+    }
+
+    expect police.delete(path_of(first)).status() == 204
+    expect police.get(path_of(first)).status() == 404
+    expect admin().delete(path_of(second)).status() == 204
+  })
+}
+
+test "a proposal belongs to one field, and goes when that is removed" {
+  with_server(() => {
+    (business, tax) = (join_as_source(), join_with_copy("tax"))
+    expect propose(tax, adding("business", "tax")).status() == 201
+    expect tax.get("/fields/debt/proposals").status() == 404
+    _ = add_field(tax, "tax", "debt")
+    expect tax.get("/fields/debt/proposals").json_at("items") == "[]"
+    expect tax.get("/fields/debt/proposals/1").status() == 404
+    expect tax.delete("/fields/debt/proposals/1").status() == 404
+
+    _ = tax.delete("/fields/address/copies/tax")
+    expect business.delete("/fields/address").status() == 204
+    _ = add_field(business, "business")
+    expect proposals_listed().json_at("items") == "[]"
+  })
+}
+
+test "a proposal is judged by its result alone, and one that's refused isn't listed" {
+  with_server(() => {
+    health = add_late_health().health
+    _ = join_with_copy("roads")
+    move = moving(2, "03:00", 20)
+    for refused in [
+      propose(health),
+      propose(health, reschedule: move, remove: "2"),
+      propose(health, reschedule: "{move},{move}"),
+      propose(health, remove: "2,2"),
+      propose(health, adding("tax", "tax")),
+      propose(health, adding("tax", "health", [])),
+      propose(health, List.filled(50, adding("tax", "health")).join(","), move),
+      health.post("/fields/address/proposals", `{"title":"","remove":[2]}`),
+    ] {
+      expect refused.status() == 400
+    }
+
+    expect propose(health, remove: "999999").status() == 404
+    expect propose(health, reschedule: moving(999_999, "03:00", 20)).status() == 404
+    expect is_conflict(propose(health, remove: "2"), "untraced_copy")
+    expect is_conflict(propose(health, adding("health", "tax"), remove: "1"), "untraced_copy")
+    expect is_conflict(propose(health, adding("health", "business")), "writes_to_source")
+    expect is_conflict(propose(health, adding("tax", "police")), "no_copy")
+    expect is_conflict(propose(health, adding("roads", "tax")), "unapproved_sender")
+    expect proposals_listed().json_at("items") == "[]"
+
+    expect propose(health, List.filled(49, adding("tax", "health")).join(","), remove: "2").status()
+      == 201
+  })
+}
+
+test "an account may have 20 unapplied proposals on a field, even if they come at once" {
+  with_server(() => {
+    Stewards { tax, health, police: _ } = add_late_health()
+    for _ in 0..18 { expect propose_earlier(health).status() == 201 }
+    expect tasks.map_index(3, _ => propose_earlier(health).status()).sorted() == [201, 201, 409]
+    expect is_conflict(propose_earlier(health), "over_quota")
+    expect propose_earlier(tax).status() == 201
+
+    _ = health.delete("/fields/address/proposals/1")
+    expect propose_earlier(health).status() == 201
+  })
+}
+
 // ## Drawn changes
 
 data Trial { stewards: List<TestClient>, expected: Register }
@@ -773,6 +911,13 @@ const writes: List<Write> = [
   },
   Write { method: "PUT", path: "/fields/debt/copies/roads/approval" },
   Write { method: "DELETE", path: "/fields/debt/copies/roads/approval" },
+  Write {
+    method: "POST",
+    path: "/fields/debt/proposals",
+    body: `{"title":"Stop","remove":[1]}`,
+    steward_of: "tax",
+  },
+  Write { method: "DELETE", path: "/fields/debt/proposals/1" },
   Write { method: "DELETE", path: "/fields/debt/transfers/1", steward_of: "roads" },
   Write { method: "DELETE", path: "/fields/debt/copies/roads", steward_of: "roads" },
   Write { method: "DELETE", path: "/fields/debt", steward_of: "tax" },
@@ -781,7 +926,9 @@ const writes: List<Write> = [
 fn everything_saved() -> (List<Text>, List<List<Text?>>) {
   (
     saved_rows(),
-    test_db.rows("select a::text from account a union select g::text from agency g order by 1"),
+    test_db.rows(
+      "select a::text from account a union select g::text from agency g union select p::text from proposal p order by 1"
+    ),
   )
 }
 
@@ -896,9 +1043,10 @@ fn Write.send_with_key(self, key: Str) -> Reply {
   with_key(admin(), key).call(@method, @path, @body)
 }
 
-// Whether its reply had a field or a transfer that isn't there any more.
+// Whether its reply had a field, a transfer or a proposal that isn't there any more.
 fn Write.shows_removed_row(self) -> Bool {
   if @path == "/fields" { return test_db.rows("select code from field") == [] }
+  if @path.ends_with("/proposals") { return test_db.rows("select id from proposal") == [] }
   @method != "DELETE"
     and @path.contains("/transfers")
     and test_db.rows("select id from transfer") == []
@@ -965,6 +1113,13 @@ fn set_up_agency(name: Str) -> Customer {
     timing = `{"schedule":["tue 12:00"],"duration_minutes":9}`
     expect of_holder.put("/fields/{source}/transfers/{id}", timing).status() == 200
     expect admin().put("/fields/{source}/copies/{holder}/approval", "").status() == 204
+
+    moves = "{moving(id - 2, "01:00", 5)},{moving(id - 1, "02:00", 5)}"
+    lists = "\"add\":[{body}],\"reschedule\":[{moves}],\"remove\":[{id}]"
+    proposal = "\{\"title\":\"{name}'s\",{lists}}"
+    for author in [of_source, of_holder] {
+      expect author.post("/fields/{source}/proposals", proposal).status() == 201
+    }
   }
 
   // The test only tries a second page, or a coordinator's account, if it has been shown one.
@@ -983,6 +1138,10 @@ fn set_up_agency(name: Str) -> Customer {
       ([steward], "select * from field where source <> {own}"),
       ([steward], "select * from field_copy where agency <> {own}"),
       ([steward], "select * from transfer where receiver <> {own}"),
+      (
+        [steward],
+        "select id, title, changes from proposal where author not in (select id from account where agency = {own})",
+      ),
     ],
     refused: [
       (steward, "/accounts/*"),

@@ -3,13 +3,14 @@ import error
 import server/db { Tx }
 import server/marks
 import ./access
+import ./changes { Changes }
 import ./copies { FieldCopy }
 import ./fields
 import ./inputs { Code }
-import ./lineage { Link }
+import ./lineage { Breach, Link }
 import ./spread { Route }
 import ./timetable { Service }
-import ./transfers { Transfer }
+import ./transfers { Transfer, Usage }
 
 pub data Network { field: Text, source: Text, copies: List<FieldCopy>, transfers: List<Transfer> }
 
@@ -20,6 +21,11 @@ pub fn load(edit tx: Tx, field: Code) -> Network {
     copies: tx.all<FieldCopy>("select * from {access.copies(field)} order by agency"),
     transfers: tx.all<Transfer>("select * from {access.transfers(field)} order by id"),
   }
+}
+
+// Returns the field as it would be once the changes were made.
+pub fn Network.after(self, proposed: Changes) -> Network {
+  Network { ..self, transfers: proposed.applied_to(@transfers) }
 }
 
 // Returns the transfers in the same order, with each copy given by its position.
@@ -105,8 +111,21 @@ fn check_lineage(edit tx: Tx, field: Code, source: Code) {
 
   approved = approved_copies(edit tx, field)
   links = links_of(edit tx, field)
-  breach = lineage.find_breach(source, approved, links) else return
-  fail match breach {
+  if lineage.find_breach(source, approved, links) is some(breach) { fail refusal(breach) }
+}
+
+// Refuses a field that isn't saved, as a change that left it so would be refused.
+pub fn Network.check(self) {
+  approved = @copies.filter(held => held.is_approved).map(held => "{held.agency}")
+  links = @transfers.map(transfer => Link { sender: transfer.sender, receiver: transfer.receiver })
+  if lineage.find_breach(@source, approved, links) is some(breach) { fail refusal(breach) }
+
+  weekly_runs = @transfers.sum(transfer => transfer.schedule.size)
+  Usage { transfers: @transfers.size, weekly_runs }.check_quotas()
+}
+
+fn refusal(breach: Breach) -> error.Error {
+  match breach {
     :writes_to_source => writes_to_source()
     :unapproved_sender => error.conflict(
       "a transfer would read from neither the source nor an approved copy",

@@ -41,7 +41,7 @@ fn list_transfers(_: SignedIn<Login>, edit tx: Tx, field: Code, paging: Paging) 
   tx.page<Transfer>(access.transfers(field), "id", paging.page())
 }
 
-data NewTransfer is Json {
+pub data NewTransfer is Json {
   sender: Code,
   receiver: Code,
   schedule: Schedule,
@@ -50,13 +50,7 @@ data NewTransfer is Json {
 
 fn add_transfer(editor: Editor, edit tx: Tx, field: Code, new: NewTransfer) -> Created<Transfer> {
   mandate = editor.act_for(new.receiver)
-  source = fields.find(edit tx, field).source
-  if new.receiver == source { fail network.writes_to_source() }
-
-  error.check(new.sender != new.receiver, "a copy can't be filled from itself")
-  check_has_copy(edit tx, field, new.receiver)
-  if new.sender != source { check_has_copy(edit tx, field, new.sender) }
-
+  check_ends(edit tx, field, new)
   added = network.change(edit tx, field, (same, changing) => {
     row.required(same.execute_one<Transfer>("""
       insert into {access.transfers_to(mandate, changing)} (field, sender, receiver, schedule, duration_minutes)
@@ -96,13 +90,22 @@ fn receiver_of(edit tx: Tx, field: Code, id: Int) -> Text {
   error.found(tx.one<Text>("select receiver from {access.transfers(field)} where id = {id}"))
 }
 
+pub fn check_ends(edit tx: Tx, field: Code, new: NewTransfer) {
+  source = fields.find(edit tx, field).source
+  if new.receiver == source { fail network.writes_to_source() }
+
+  error.check(new.sender != new.receiver, "a copy can't be filled from itself")
+  check_has_copy(edit tx, field, new.receiver)
+  if new.sender != source { check_has_copy(edit tx, field, new.sender) }
+}
+
 fn check_has_copy(edit tx: Tx, field: Code, agency: Code) {
   if tx.one<Text>("select agency from {access.copies(field)} where agency = {agency}") is none {
     fail error.conflict("the sender or the receiver has no copy of that field", code: "no_copy")
   }
 }
 
-data Usage is Row { transfers: Int, weekly_runs: Int }
+pub data Usage is Row { transfers: Int, weekly_runs: Int }
 
 fn check_quotas(edit tx: Tx, field: Code) {
   usage = row.required(tx.one<Usage>("""
@@ -110,7 +113,11 @@ fn check_quotas(edit tx: Tx, field: Code) {
     from {access.transfers(field)}
     """))
 
-  if usage.transfers > max_transfers_per_field or usage.weekly_runs > max_weekly_runs_per_field {
+  usage.check_quotas()
+}
+
+pub fn Usage.check_quotas(self) {
+  if @transfers > max_transfers_per_field or @weekly_runs > max_weekly_runs_per_field {
     fail error.conflict(
       "a field may have {max_transfers_per_field} transfers, and {max_weekly_runs_per_field} runs a week",
       code: "over_quota",
