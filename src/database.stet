@@ -93,5 +93,33 @@ pub Migrations is db.Schema {
         create index proposal_by_field on proposal (field, id)
         """,
     ),
+    // Triggers see every write, even one by an older server that's still running. The order of a
+    // schedule's times means nothing.
+    db.step(
+      "outdate_proposals",
+      """
+        create index open_proposal_by_field on proposal (field) where status = 'open';
+        create function outdate_proposals() returns trigger language plpgsql as $$
+        begin
+          update proposal set status = 'outdated'
+          where field = coalesce(new.field, old.field) and status = 'open';
+          return null;
+        end $$;
+        create function in_order(times text[]) returns text[] language sql immutable
+          return array(select due from unnest(times) due order by due collate "C");
+
+        create trigger copy_added_or_removed after insert or delete on field_copy
+          for each row execute function outdate_proposals();
+        create trigger copy_changed after update on field_copy
+          for each row when (old is distinct from new) execute function outdate_proposals();
+        create trigger transfer_added_or_removed after insert or delete on transfer
+          for each row execute function outdate_proposals();
+        create trigger transfer_changed after update on transfer
+          for each row when (
+            (old.sender, old.receiver, old.duration_minutes, in_order(old.schedule))
+            <> (new.sender, new.receiver, new.duration_minutes, in_order(new.schedule)))
+          execute function outdate_proposals()
+        """,
+    ),
   ]
 }

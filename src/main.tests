@@ -689,6 +689,77 @@ test "an account may have 20 unapplied proposals on a field, even if they come a
   })
 }
 
+fn status_of(proposal: Reply) -> Text { admin().get(path_of(proposal)).text_at("status") }
+
+fn put_timing(id: Int, schedule: [Text], minutes: Int) -> Reply {
+  admin().put("/fields/address/transfers/{id}", "\{{timing_of(schedule, minutes)}}")
+}
+
+test "each kind of change to a field makes its open proposals outdated for good" {
+  with_server(() => {
+    health = add_late_health().health
+    for change in 0..10 {
+      proposal = propose_earlier(health)
+      expect status_of(proposal) == "open"
+      reply = match change {
+        0 => put_copy(health, "health", 1800)
+        1 => put_copy(health, "health", 1700)
+        2 => put_copy(admin(), "police")
+        3 => admin().delete("/fields/address/copies/police")
+        4 => withdraw("health")
+        5 => approve("health")
+        6 => add_transfer(health, "business", "health")
+        7 => put_timing(2, daily("02:16"), 20)
+        8 => put_timing(2, daily("02:16"), 21)
+        else => remove_transfer(2)
+      }
+
+      expect reply.status() < 300 and not proposals_listed().contains(`"open"`)
+      expect status_of(proposal) == "outdated"
+    }
+
+    // They still count toward the quota.
+    for _ in 0..10 { expect propose_earlier(health).status() == 201 }
+    expect is_conflict(propose_earlier(health), "over_quota")
+  })
+}
+
+test "a write that's refused, changes nothing or is to another field leaves a proposal open" {
+  with_server(() => {
+    Stewards { tax, health, police: _ } = add_late_health()
+    _ = put_copy(admin(), "police")
+    proposal = propose_earlier(health)
+
+    expect is_conflict(remove_transfer(2), "untraced_copy")
+    expect is_conflict(withdraw("tax"), "unapproved_sender")
+    for reply in [
+      put_copy(health, "health", 1700),
+      approve("health"),
+      withdraw("police"),
+      put_timing(1, daily("02:00"), 30),
+      put_timing(1, daily("02:00").reversed(), 30),
+      add_field(tax, "tax", "debt"),
+      health.put("/fields/debt/copies/health", `{"target_minutes":60}`),
+      tax.delete(path_of(propose_earlier(tax))),
+    ] {
+      expect reply.status() < 300
+    }
+
+    expect status_of(proposal) == "open"
+  })
+}
+
+test "a change that's made without this server outdates a proposal too" {
+  with_server(() => {
+    proposal = propose_earlier(add_late_health().health)
+    with db.Pool = db.new_pool(), Db = test_db.of_scene() {
+      expect db.execute("update transfer set sender = 'business' where id = 2") == 1
+    }
+
+    expect status_of(proposal) == "outdated"
+  })
+}
+
 // ## Drawn changes
 
 data Trial { stewards: List<TestClient>, expected: Register }
