@@ -21,12 +21,12 @@ pub fn add_routes(edit router: http.Router<Login>) {
 }
 
 // Any 53 weeks have both changes of the clocks.
-type Weeks = Int where 1 <= it <= 53
+pub type Weeks = Int where 1 <= it <= 53
 
 // When the corrections might be made.
-data Span is http.Query { from: Time? = none, weeks: Weeks = 53 }
+pub data Span is http.Query { from: Time? = none, weeks: Weeks = 53 }
 
-data Findings is Json {
+pub data Findings is Json {
   field: Text,
   source: Text,
   from: Time,
@@ -75,7 +75,7 @@ fn show_findings(_: SignedIn<Login>, request: http.Request, field: Code, span: S
   request.compute(() => examine(found, from, span.weeks))
 }
 
-fn examine(found: Network, from: Time, weeks: Weeks) -> Findings {
+pub fn examine(found: Network, from: Time, weeks: Weeks) -> Findings {
   until = Time { minute: from.minute + weeks * week }
   var missed_targets = List<MissedTarget>(), overwrites = List<OverwrittenCopy>()
   for at, ahead in outlook.of_copies(found, from.minute, until.minute) {

@@ -17,7 +17,7 @@ pub fn add_routes(edit router: http.Router<Login>) {
   router.read("GET /fields/:field/forecast", show_forecast)
 }
 
-data Correction is http.Query { corrected_at: Time? = none }
+pub data Correction is http.Query { corrected_at: Time? = none }
 
 pub data Forecast is Json {
   field: Text,

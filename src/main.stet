@@ -18,6 +18,7 @@ import ./fields
 import ./findings
 import ./forecasts
 import ./network
+import ./previews
 import ./proposals
 import ./transfers
 
@@ -42,6 +43,7 @@ fn add_routes(edit router: http.Router<Login>) {
   router.with(http.Options { slow: :cut }, group => {
     forecasts.add_routes(edit group)
     findings.add_routes(edit group)
+    previews.add_routes(edit group)
   })
 
   router.health("/healthz", () => true)

@@ -243,15 +243,14 @@ data ShownFindings is Json {
   overwrites: List<ShownVictim>,
 }
 
-pub fn check_findings(field: Network, from: Int, weeks: Int, reply: Str) {
-  shown = json.decode_strict<ShownFindings>(reply)
-  until = from + weeks * week
-  expect (shown.field, shown.source) == (field.field, field.source)
-  expect (shown.from, shown.until) == (moment(from), moment(until))
-
-  listed_until = until + 69 * week
-  trips = trips_into(field, from)
-
+// Returns a copy's worst delay for any correction in the span, and the trips that undo one.
+fn worst_in_span(
+  field: Network,
+  trips: Map<Text, List<Trip>>,
+  agency: Str,
+  from: Int,
+  until: Int,
+) -> (Int?, Set<Trip>) {
   // Any other correction leaves the source with one of these, and has waited less.
   var corrections = Set.of([from])
   for _, landed in trips {
@@ -262,17 +261,30 @@ pub fn check_findings(field: Network, from: Int, weeks: Int, reply: Str) {
     }
   }
 
+  var worst: Int? = 0, undoing = Set<Trip>()
+  for corrected in corrections {
+    fate = fate_of(trips[agency], corrected)
+    worst = if worst is some(so_far) { fate.delay.map(delay => max(delay, so_far)) } else { none }
+    undoing.extend(fate.undoing)
+  }
+
+  if is_in_doubt(field, trips, agency, until, until + 69 * week) { worst = none }
+  (worst, undoing)
+}
+
+pub fn check_findings(field: Network, from: Int, weeks: Int, reply: Str) {
+  shown = json.decode_strict<ShownFindings>(reply)
+  until = from + weeks * week
+  expect (shown.field, shown.source) == (field.field, field.source)
+  expect (shown.from, shown.until) == (moment(from), moment(until))
+
+  listed_until = until + 69 * week
+  trips = trips_into(field, from)
+
   var misses = List<(Text, Bool, Int, Int?)>(), victims = List<(Text, Bool)>()
   for held in field.copies {
     landed = trips[held.agency]
-    var worst: Int? = 0, undoing = Set<Trip>()
-    for corrected in corrections {
-      fate = fate_of(landed, corrected)
-      worst = if worst is some(so_far) { fate.delay.map(delay => max(delay, so_far)) } else { none }
-      undoing.extend(fate.undoing)
-    }
-
-    if is_in_doubt(field, trips, held.agency, until, listed_until) { worst = none }
+    (worst, undoing) = worst_in_span(field, trips, held.agency, from, until)
     if worst is not none { expect undoing.all(trip => trip.lands < listed_until) }
     if not (worst is some(delay) and delay <= held.target_minutes) {
       misses.push((held.agency, held.is_approved, held.target_minutes, worst))
@@ -317,4 +329,45 @@ pub fn check_findings_are_shown(reply: Str, forecast_at: fn(Int) -> Text) {
 fn copy_in(forecast: Str, agency: Str) -> ShownCopy {
   json.decode<ShownForecast>(forecast).copies.first_where(held => held.agency == agency)
     else panic("a forecast has every copy")
+}
+
+// ## Judging an impact
+
+data ShownSide {
+  worst_delay_minutes: Int?,
+  meets_target: Bool,
+  overwritten_by: List<Id<Transfers>>,
+}
+
+data ShownDifference { agency: Text, before: ShownSide, after: ShownSide }
+data ShownImpact is Json { field: Text, from: Moment, until: Moment, copies: List<ShownDifference> }
+
+pub fn check_impact(before: Network, after: Network, from: Int, weeks: Int, reply: Str) {
+  until = from + weeks * week
+  (was, would_be) = (sides_of(before, from, until), sides_of(after, from, until))
+  differing = was.keys().sorted().filter(agency => was[agency] != would_be[agency])
+  expect json.decode_strict<ShownImpact>(reply) == ShownImpact {
+    field: before.field,
+    from: moment(from),
+    until: moment(until),
+    copies: differing.map(agency => {
+      ShownDifference { agency, before: was[agency], after: would_be[agency] }
+    }),
+  }
+}
+
+fn sides_of(field: Network, from: Int, until: Int) -> Map<Text, ShownSide> {
+  trips = trips_into(field, from)
+  var sides = Map<Text, ShownSide>()
+  for held in field.copies {
+    (worst, undoing) = worst_in_span(field, trips, held.agency, from, until)
+    listed = undoing.keys().filter(trip => trip.lands < until + 69 * week)
+    sides[held.agency] = ShownSide {
+      worst_delay_minutes: worst,
+      meets_target: worst is some(delay) and delay <= held.target_minutes,
+      overwritten_by: Set.of(listed.map(trip => trip.transfer)).keys().sorted(),
+    }
+  }
+
+  sides
 }

@@ -63,6 +63,15 @@ pub fn Proposal.view(self) -> ProposalView {
   }
 }
 
+pub fn Proposal.check_open(self) {
+  match @status {
+    :open => {}
+    :outdated =>
+      fail error.conflict("the field has changed since that was proposed", code: "outdated")
+    :applied => fail error.conflict("that proposal has been applied", code: "already_applied")
+  }
+}
+
 fn of_field(field: Code) -> sql.Rows<Proposals> { access.proposals().where("field = {field}") }
 
 pub fn find(edit tx: Tx, field: Code, id: Int) -> Proposal {
