@@ -4,8 +4,10 @@
 import error
 import json { Json }
 import keys
+import settings
 import sql { Row }
 import server/auth
+import server/config
 import server/db { Tx }
 import server/http { SignedIn, Staff }
 import server/row_ids
@@ -26,6 +28,19 @@ fn account_id(login: Login) -> Text { "{login.account}" }
 
 // The first coordinator, whom a migration adds.
 const admin = Login { account: 1, token_hash: none }
+
+// What a consent has in place of a token's hash, if it was given with ADMIN_TOKEN.
+pub type AdminMark { hash: List<u8> }
+
+pub fn AdminMark.of(admin_token: keys.Key) -> AdminMark {
+  if Keys.derive(admin_token, "consents") is :ok(key) and Keys.sign(key, "admin") is :ok(hash) {
+    return AdminMark { hash }
+  }
+
+  fail config.invalid("ADMIN_TOKEN", "no key could be derived from it")
+}
+
+fn admin_hash() -> List<u8> { settings.Given<AdminMark>.get().hash }
 
 data Account is Row { id: Int, role: Role, agency: Text? }
 
@@ -92,13 +107,22 @@ pub TokenKeeper is verbs.Caller<Login> {
 }
 
 // A caller who wants to change an agency's entries, or a proposal.
-pub check Editor { account: Int, role: Role, agency: Text? }
+pub check Editor { login: Login, role: Role, agency: Text? }
 
 pub Editor is verbs.Caller<Login> {
   checks = ["account"]
   fn admit(take by: SignedIn<Login>, _given: (), edit tx: Tx) -> Editor {
     account = by.id.current_account(edit tx)
-    Editor { account: account.id, role: account.role, agency: account.agency }
+    Editor { login: by.id, role: account.role, agency: account.agency }
+  }
+}
+
+pub data Signer { account: Int, token_hash: List<u8> }
+
+pub fn Editor.signer(self) -> Signer {
+  Signer {
+    account: @login.account,
+    token_hash: if @login.token_hash is some(hash) { copy hash[..] } else { admin_hash() },
   }
 }
 
@@ -121,13 +145,13 @@ pub fn Editor.act_for(self, agency: Str) -> Mandate {
 // Permission to make, apply and delete one account's proposals.
 pub check Authorship { pub readonly account: Int }
 
-pub fn Editor.as_author(self) -> Authorship { Authorship { account: @account } }
+pub fn Editor.as_author(self) -> Authorship { Authorship { account: @login.account } }
 
 pub fn Editor.act_as(self, author: Int) -> Authorship {
-  claim succeeds == (@role is :coordinator or @account == author)
+  claim succeeds == (@role is :coordinator or @login.account == author)
   claim if succeeds { result.account == author }
 
-  if @role is :steward and @account != author {
+  if @role is :steward and @login.account != author {
     fail error.forbidden("that is another account's proposal")
   }
 
@@ -225,7 +249,7 @@ pub type Proposals {}
 
 Proposals is tables.Shared {
   name = "proposal"
-  fixed = ["field", "author", "title", "changes"]
+  fixed = ["field", "author", "title", "changes", "needs"]
 }
 
 pub Proposals is row_ids.Table {
@@ -237,4 +261,32 @@ pub fn proposals() -> sql.Rows<Proposals> { Proposals.rows().read_only() }
 
 pub fn proposals_of(author: Authorship, field: Str) -> sql.Writable<Proposals, sql.Everyone> {
   Proposals.rows().restrict_to("field = {field} and author = {author.account}")
+}
+
+pub type Consents {}
+
+Consents is tables.Shared {
+  name = "consent"
+  fixed = ["proposal", "agency"]
+}
+
+// Leaves out those whose token no longer signs in.
+pub fn standing_consents() -> sql.Rows<Consents> {
+  Consents.rows()
+    .where("""
+      (consent.account = {admin.account} and consent.token_hash = {admin_hash()})
+      or exists (select 1 from {Accounts.rows()} signer where signer.token_hash = consent.token_hash)
+      """)
+    .read_only()
+}
+
+pub fn consents_of(mandate: Mandate) -> sql.Writable<Consents, sql.Everyone> {
+  Consents.rows().restrict_to("agency = {mandate.agency}")
+}
+
+// These have lapsed already, but would stand again if the setting were changed back.
+pub fn drop_consents_by_earlier_admin_tokens(edit tx: Tx, present: AdminMark) {
+  tx.execute(
+    "delete from {Consents.rows()} where account = {admin.account} and token_hash <> {present.hash}"
+  )
 }

@@ -121,5 +121,18 @@ pub Migrations is db.Schema {
           execute function outdate_proposals()
         """,
     ),
+    // A consent has the token that last gave it, and stands for as long as that signs in.
+    db.step(
+      "create_consent",
+      """
+        alter table proposal add column needs text[] not null;
+        create table consent (
+          proposal bigint not null references proposal on delete cascade,
+          agency text not null references agency,
+          account bigint not null references account,
+          token_hash bytea not null,
+          primary key (proposal, agency))
+        """,
+    ),
   ]
 }

@@ -9,9 +9,10 @@ import system
 import server/config
 import server/db { Db, Tx }
 import server/http
-import ./access { Login, Role }
+import ./access { AdminMark, Login, Role }
 import ./accounts
 import ./agencies
+import ./consents
 import ./copies
 import ./database
 import ./fields
@@ -38,6 +39,7 @@ fn add_routes(edit router: http.Router<Login>) {
   copies.add_routes(edit router)
   transfers.add_routes(edit router)
   proposals.add_routes(edit router)
+  consents.add_routes(edit router)
 
   // Following a large field can take seconds, so these give way to other requests.
   router.with(http.Options { slow: :cut }, group => {
@@ -59,6 +61,8 @@ fn main() {
     fail config.invalid("ADMIN_TOKEN", "it's under 16 bytes, so it could be guessed")
   }
 
+  admin_mark = AdminMark.of(admin_token)
+
   // A body has room for a schedule that names every minute of the week.
   http_config = http.Config { max_body: 262_144, staff_role: Int(Role.coordinator) }
 
@@ -69,12 +73,15 @@ fn main() {
   // handler has checked is still true when it commits.
   var opened = db.open_from_settings(db.all_serializable())
   opened.migrate<database.Migrations>()
+  with Db = opened {
+    db.transaction(tx => access.drop_consents_by_earlier_admin_tokens(edit tx, admin_mark))
+  }
 
   // Up to four cores serve requests. They share what's created above, and the database's
   // connections. Each has its own copy of anything that's created inside this call
   // (`stet doc SERVICE.cores`).
   cores.each(config.core_count(port), _ => {
-    with Db = opened {
+    with Db = opened, settings.Given = settings.give(admin_mark) {
       http.serve(
         host,
         port,

@@ -836,6 +836,95 @@ test "an impact shows a new loop by its transfer's id, and a delay that's still 
   })
 }
 
+// ## Consents
+
+fn consent(caller: TestClient, proposal: Reply, agency: Str) -> Reply {
+  caller.put("{path_of(proposal)}/consents/{agency}", "")
+}
+
+fn withdraw_consent(caller: TestClient, proposal: Reply, agency: Str) -> Reply {
+  caller.delete("{path_of(proposal)}/consents/{agency}")
+}
+
+fn waiting_for(proposal: Reply) -> Text { admin().get(path_of(proposal)).json_at("waiting_for") }
+
+test "a proposal waits for each receiver, whose steward or a coordinator consents" {
+  with_server(() => {
+    Stewards { tax, health, police } = add_late_health()
+    both = propose(tax, reschedule: "{moving(1, "04:00", 30)},{moving(2, "04:45", 20)}")
+    expect both.json_at("waiting_for") == `["health","tax"]`
+
+    expect consent(health, both, "tax").status() == 403
+    expect consent(police, both, "police").status() == 404
+    expect withdraw_consent(admin(), both, "business").status() == 404
+    for _ in 0..2 { expect consent(tax, both, "tax").status() == 204 }
+    expect waiting_for(both) == `["health"]`
+    expect propose_earlier(tax).json_at("waiting_for") == `["tax"]`
+    expect consent(admin(), both, "health").status() == 204 and waiting_for(both) == "[]"
+
+    expect withdraw_consent(tax, both, "health").status() == 403
+    for _ in 0..2 {
+      expect withdraw_consent(health, both, "health").status() == 204
+    }
+
+    expect waiting_for(both) == `["health"]`
+
+    _ = put_copy(health, "health", 1800)
+    expect waiting_for(both) == "[]"
+    expect is_conflict(consent(health, both, "health"), "outdated")
+    expect is_conflict(withdraw_consent(tax, both, "tax"), "outdated")
+    expect tax.delete(path_of(both)).status() == 204
+  })
+}
+
+test "a consent lapses with the token that last gave it, and a retry doesn't renew it" {
+  ending = each("DELETE", "POST")
+  with_server(() => {
+    Stewards { tax, health, police: _ } = add_late_health()
+    (proposal, mari) = (propose_earlier(health), add_steward("tax", "Mari"))
+    _ = (consent(mari, proposal, "tax"), consent(with_key(tax, "A"), proposal, "tax"))
+    _ = admin().call(ending, "/accounts/6/token", "")
+    expect waiting_for(proposal) == "[]"
+
+    _ = admin().call(ending, "/accounts/3/token", "")
+    expect waiting_for(proposal) == `["tax"]`
+
+    again = with_new_token("again", 3)
+    expect consent(with_key(again, "A"), proposal, "tax").status() == 204
+    expect waiting_for(proposal) == `["tax"]`
+    expect consent(again, proposal, "tax").status() == 204 and waiting_for(proposal) == "[]"
+  })
+}
+
+fn restart_with_admin_token(token: Str) {
+  Keys.put("ADMIN_TOKEN", token)
+  start([])
+}
+
+test "a consent by the admin outlasts a restart, and lapses for good when ADMIN_TOKEN changes" {
+  with_server(() => {
+    Stewards { tax, health, police: _ } = add_late_health()
+    (by_admin, by_steward) = (propose_earlier(health), propose_earlier(health))
+    _ = (consent(admin(), by_admin, "tax"), consent(tax, by_steward, "tax"))
+    kill()
+    start([])
+    expect waiting_for(by_admin) == "[]" and waiting_for(by_steward) == "[]"
+
+    restart_with_admin_token("another token for the admin")
+    expect tax.get(path_of(by_admin)).json_at("waiting_for") == `["tax"]`
+    restart_with_admin_token(admin_token)
+    expect waiting_for(by_admin) == `["tax"]` and waiting_for(by_steward) == "[]"
+
+    // Nor does one count that a server with another setting saves after this one has started.
+    _ = consent(admin(), by_admin, "tax")
+    with db.Pool = db.new_pool(), Db = test_db.of_scene() {
+      expect db.execute("update consent set token_hash = sha256('another') where account = 1") == 1
+    }
+
+    expect waiting_for(by_admin) == `["tax"]`
+  })
+}
+
 // ## Drawn changes
 
 data Trial { stewards: List<TestClient>, expected: Register }
@@ -1064,6 +1153,8 @@ const writes: List<Write> = [
     body: `{"title":"Stop","remove":[1]}`,
     steward_of: "tax",
   },
+  Write { method: "PUT", path: "/fields/debt/proposals/1/consents/roads", steward_of: "roads" },
+  Write { method: "DELETE", path: "/fields/debt/proposals/1/consents/roads", steward_of: "roads" },
   Write { method: "DELETE", path: "/fields/debt/proposals/1" },
   Write { method: "DELETE", path: "/fields/debt/transfers/1", steward_of: "roads" },
   Write { method: "DELETE", path: "/fields/debt/copies/roads", steward_of: "roads" },
@@ -1073,9 +1164,10 @@ const writes: List<Write> = [
 fn everything_saved() -> (List<Text>, List<List<Text?>>) {
   (
     saved_rows(),
-    test_db.rows(
-      "select a::text from account a union select g::text from agency g union select p::text from proposal p order by 1"
-    ),
+    test_db.rows("""
+      select a::text from account a union select g::text from agency g
+      union select p::text from proposal p union select c::text from consent c order by 1
+      """),
   )
 }
 
@@ -1265,7 +1357,9 @@ fn set_up_agency(name: Str) -> Customer {
     lists = "\"add\":[{body}],\"reschedule\":[{moves}],\"remove\":[{id}]"
     proposal = "\{\"title\":\"{name}'s\",{lists}}"
     for author in [of_source, of_holder] {
-      expect author.post("/fields/{source}/proposals", proposal).status() == 201
+      made = author.post("/fields/{source}/proposals", proposal).int_at("id")
+      expect of_holder.put("/fields/{source}/proposals/{made}/consents/{holder}", "").status()
+        == 204
     }
   }
 
@@ -1274,6 +1368,11 @@ fn set_up_agency(name: Str) -> Customer {
   _ = admin().put("/fields/{own}/copies/{own}-third", `{"target_minutes":60}`)
   next = steward.get("/fields/{own}/copies?limit=1").text_at("next")
   expect steward.get("/fields/{own}/copies?after={next}").int_at("items.size") == 1
+  for list in ["transfers", "proposals"] {
+    after = steward.get("/fields/{own}/{list}?limit=1").text_at("next")
+    expect steward.get("/fields/{own}/{list}?after={after}").int_at("items.size") > 0
+  }
+
   expect admin().post("/accounts", `{"name":"Mari","role":"coordinator"}`).status() == 201
 
   Customer {

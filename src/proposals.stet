@@ -40,6 +40,8 @@ pub data Proposal is Row {
   author: Int,
   changes: json.AsText<Changes>,
   status: Status,
+  needs: List<Text>,  // The agencies that have to consent.
+  waiting_for: List<Text>,
 }
 
 pub data ProposalView is Json {
@@ -48,6 +50,7 @@ pub data ProposalView is Json {
   author: Int,
   changes: format.Flat<Changes>,
   status: Status,
+  waiting_for: List<Text>,
 }
 
 // The changes are part of the proposal's row. The transfers that they name needn't be there.
@@ -60,6 +63,7 @@ pub fn Proposal.view(self) -> ProposalView {
     author: @author,
     changes: format.Flat(@changes.value),
     status: @status,
+    waiting_for: @waiting_for,
   }
 }
 
@@ -72,7 +76,19 @@ pub fn Proposal.check_open(self) {
   }
 }
 
-fn of_field(field: Code) -> sql.Rows<Proposals> { access.proposals().where("field = {field}") }
+fn every_proposal() -> sql.Rows<Proposal> {
+  """
+    select proposal.*, array(
+      select needed.agency from unnest(proposal.needs) needed (agency)
+      where proposal.status = 'open' and not exists (
+        select 1 from {access.standing_consents()} given
+        where given.proposal = proposal.id and given.agency = needed.agency)
+      order by needed.agency) as waiting_for
+    from {access.proposals()}
+    """
+}
+
+fn of_field(field: Code) -> sql.Rows<Proposal> { every_proposal().where("field = {field}") }
 
 pub fn find(edit tx: Tx, field: Code, id: Int) -> Proposal {
   tx.find<Proposal>(of_field(field), id)
@@ -109,7 +125,7 @@ fn add_proposal(
   field: Code,
   new: NewProposal,
 ) -> Created<ProposalView> {
-  proposed = judge(edit tx, field, new)
+  (proposed, needs) = judge(edit tx, field, new)
 
   author = editor.as_author()
   own = access.proposals_of(author, field)
@@ -121,16 +137,18 @@ fn add_proposal(
     )
   }
 
-  added = row.required(tx.execute_one<Proposal>("""
-    insert into {own} (field, author, title, changes)
-    values ({field}, {author.account}, {new.title}, {json.AsText(proposed)}) returning *
+  id = row.required(tx.execute_one<Int>("""
+    insert into {own} (field, author, title, changes, needs)
+    values ({field}, {author.account}, {new.title}, {json.AsText(proposed)}, {needs}::text[])
+    returning id
     """))
 
-  Created(added.view())
+  Created(find(edit tx, field, id).view())
 }
 
-// Returns the entries as changes, unless the field that they'd leave breaks a rule.
-fn judge(edit tx: Tx, field: Code, new: NewProposal) -> Changes {
+// Returns the entries as changes, and the agencies that have to consent to them. It fails if the
+// field that they'd leave breaks a rule.
+fn judge(edit tx: Tx, field: Code, new: NewProposal) -> (Changes, List<Text>) {
   named = new.reschedule.map(entry => entry.id) + new.remove
   error.check(
     1 <= new.add.size + named.size <= max_entries,
@@ -151,7 +169,7 @@ fn judge(edit tx: Tx, field: Code, new: NewProposal) -> Changes {
   }
 
   before.after(proposed).check()
-  proposed
+  (proposed, proposed.receivers(before.transfers).keys())
 }
 
 // The id is taken from the transfers' own sequence, so that no other transfer gets it.
