@@ -106,8 +106,9 @@ pub TokenKeeper is verbs.Caller<Login> {
   }
 }
 
-// A caller who wants to change an agency's entries, or a proposal.
-pub check Editor { login: Login, role: Role, agency: Text? }
+// A caller who wants to change an agency's entries, or to deal with proposals. A coordinator has no
+// agency.
+pub check Editor { login: Login, role: Role, pub readonly agency: Text? }
 
 pub Editor is verbs.Caller<Login> {
   checks = ["account"]

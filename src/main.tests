@@ -896,6 +896,41 @@ test "a consent lapses with the token that last gave it, and a retry doesn't ren
   })
 }
 
+// Returns the ids in the caller's `GET /proposals`.
+fn waiting_on(caller: TestClient) -> List<Int> {
+  listed = caller.get("/proposals")
+  List.filled_by(listed.int_at("items.size"), at => listed.int_at("items.{at}.id"))
+}
+
+test "a steward finds the proposals that wait for their agency, and a coordinator each open one" {
+  with_server(() => {
+    Stewards { tax, health, police: _ } = add_late_health()
+    first = propose_earlier(health)
+    _ = (
+      add_field(health, "health", "debt"),
+      tax.put("/fields/debt/copies/tax", `{"target_minutes":60}`),
+    )
+    _ = tax.post(
+      "/fields/debt/proposals",
+      `{"title":"Fill","add":[` + adding("health", "tax") + "]}",
+    )
+    _ = propose(tax, adding("business", "health"))
+    expect (waiting_on(tax), waiting_on(health), waiting_on(admin())) == ([1, 2], [3], [1, 2, 3])
+
+    page = tax.get("/proposals?limit=1")
+    expect page.json_at("items") == `[{"field":"address",` + first.body[1..] + "]"
+    expect tax.get("/proposals?after={page.text_at("next")}").text_at("items.0.field") == "debt"
+
+    _ = consent(tax, first, "tax")
+    expect waiting_on(tax) == [2] and waiting_on(admin()) == [1, 2, 3]
+    again = with_new_token("again", 3)
+    expect waiting_on(again) == [1, 2]
+
+    _ = put_copy(health, "health", 1800)
+    expect (waiting_on(again), waiting_on(health), waiting_on(admin())) == ([2], [], [2])
+  })
+}
+
 fn restart_with_admin_token(token: Str) {
   Keys.put("ADMIN_TOKEN", token)
   start([])
@@ -1368,9 +1403,10 @@ fn set_up_agency(name: Str) -> Customer {
   _ = admin().put("/fields/{own}/copies/{own}-third", `{"target_minutes":60}`)
   next = steward.get("/fields/{own}/copies?limit=1").text_at("next")
   expect steward.get("/fields/{own}/copies?after={next}").int_at("items.size") == 1
-  for list in ["transfers", "proposals"] {
-    after = steward.get("/fields/{own}/{list}?limit=1").text_at("next")
-    expect steward.get("/fields/{own}/{list}?after={after}").int_at("items.size") > 0
+  field = "/fields/{own}"
+  for list in ["/agencies", "/fields", "/proposals", "{field}/transfers", "{field}/proposals"] {
+    after = admin().get("{list}?limit=1").text_at("next")
+    expect steward.get("{list}?after={after}").status() == 200
   }
 
   expect admin().post("/accounts", `{"name":"Mari","role":"coordinator"}`).status() == 201

@@ -16,6 +16,7 @@ import ./network
 import ./transfers { NewTransfer, Transfer }
 
 pub fn add_routes(edit router: http.Router<Login>) {
+  router.query("GET /proposals", list_waiting)
   router.query("GET /fields/:field/proposals", list_proposals)
   router.query("GET /fields/:field/proposals/:id", show_proposal)
   router.change("DELETE /fields/:field/proposals/:id", remove_proposal)
@@ -104,6 +105,22 @@ fn list_proposals(
   _ = fields.find(edit tx, field)
   page = tx.page<Proposal>(of_field(field), "id", paging.page())
   Page { items: page.items.map(proposal => proposal.view()), next: page.next }
+}
+
+data InField is Json { field: Code, proposal: format.Flat<ProposalView> }
+
+fn list_waiting(editor: Editor, edit tx: Tx, paging: Paging) -> Page<InField> {
+  var rows = every_proposal().where("status = 'open'")
+  if editor.agency is some(own) { rows = rows.where("{own} = any(waiting_for)") }
+
+  page = tx.page<Proposal>(rows, "id", paging.page())
+  Page {
+    items: page.items.map(found => InField {
+      field: found.field,
+      proposal: format.Flat(found.view()),
+    }),
+    next: page.next,
+  }
 }
 
 fn show_proposal(_: SignedIn<Login>, edit tx: Tx, field: Code, id: Int) -> ProposalView {
