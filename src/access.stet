@@ -143,6 +143,20 @@ pub fn Editor.act_for(self, agency: Str) -> Mandate {
   Mandate { agency }
 }
 
+// The agencies whose consent to one proposal stands.
+pub check Agreement { agencies: List<Text> }
+
+pub fn Agreement.act_for(self, agency: Str) -> Mandate {
+  claim succeeds == @agencies.has(agency)
+  claim if succeeds { result.agency == agency }
+
+  if not @agencies.has(agency) {
+    fail error.conflict("an agency's consent is missing", code: "not_agreed")
+  }
+
+  Mandate { agency }
+}
+
 // Permission to make, apply and delete one account's proposals.
 pub check Authorship { pub readonly account: Int }
 
@@ -279,6 +293,21 @@ pub fn standing_consents() -> sql.Rows<Consents> {
       or exists (select 1 from {Accounts.rows()} signer where signer.token_hash = consent.token_hash)
       """)
     .read_only()
+}
+
+data Given is Row { agency: Text, account: Int }
+
+pub fn agreement_to(edit tx: Tx, proposal: Int) -> Agreement {
+  given = tx.all<Given>("select * from {standing_consents()} where proposal = {proposal}")
+
+  // Without this lock, a token could be revoked, and the caller told so, before this commits. If
+  // one has been since the transaction began, the lock has it start again.
+  signers = given.map(consent => consent.account)
+  _ = tx.all<Int>(
+    "select id from {Accounts.rows()} where id = any({signers}) order by id for share"
+  )
+
+  Agreement { agencies: given.map(consent => consent.agency) }
 }
 
 pub fn consents_of(mandate: Mandate) -> sql.Writable<Consents, sql.Everyone> {

@@ -12,6 +12,7 @@ import server/http
 import ./access { AdminMark, Login, Role }
 import ./accounts
 import ./agencies
+import ./applying
 import ./consents
 import ./copies
 import ./database
@@ -40,6 +41,7 @@ fn add_routes(edit router: http.Router<Login>) {
   transfers.add_routes(edit router)
   proposals.add_routes(edit router)
   consents.add_routes(edit router)
+  applying.add_routes(edit router)
 
   // Following a large field can take seconds, so these give way to other requests.
   router.with(http.Options { slow: :cut }, group => {

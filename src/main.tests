@@ -960,6 +960,140 @@ test "a consent by the admin outlasts a restart, and lapses for good when ADMIN_
   })
 }
 
+// ## Applying
+
+fn apply(caller: TestClient, proposal: Reply) -> Reply {
+  caller.post("{path_of(proposal)}/apply", "")
+}
+
+fn transfers_listed() -> Reply { admin().get("/fields/address/transfers") }
+
+test "an agreed proposal takes effect once, and just as it showed" {
+  with_server(() => {
+    Stewards { tax, health, police } = add_late_health()
+    proposal = propose_earlier(health)
+    expect proposal.json_at("waiting_for") == `["tax"]`
+    expect (waiting_on(tax), waiting_on(admin()), waiting_on(health)) == ([1], [1], [])
+    expect is_conflict(apply(health, proposal), "not_agreed")
+    expect consent(health, proposal, "tax").status() == 403
+    expect consent(health, proposal, "health").status() == 404
+    expect consent(tax, proposal, "tax").status() == 204 and waiting_on(tax) == []
+
+    path = path_of(proposal)
+    for other in [police, tax] {
+      expect apply(other, proposal).status() == 403 and other.delete(path).status() == 403
+    }
+
+    shown = (forecast_under(path).body, findings_under(path).body)
+    applied = apply(with_key(health, "A"), proposal)
+    expect applied.status() == 200 and applied.text_at("status") == "applied"
+    expect (forecast_under("/fields/address").body, findings_under("/fields/address").body) == shown
+    expect apply(with_key(health, "A"), proposal).body == applied.body
+
+    for reply in [
+      apply(health, proposal),
+      health.delete(path),
+      admin().delete(path),
+      forecast_under(path),
+      findings_under(path),
+      impact_of(proposal),
+      consent(tax, proposal, "tax"),
+      withdraw_consent(tax, proposal, "tax"),
+    ] {
+      expect is_conflict(reply, "already_applied")
+    }
+
+    // It stays as a record, which doesn't count toward the quota.
+    _ = (put_copy(health, "health", 1800), with_new_token("again", 3))
+    expect police.get(path).body == applied.body and waiting_on(admin()) == []
+    for _ in 0..20 { expect propose_earlier(health).status() == 201 }
+  })
+}
+
+test "a copy's only transfer can be replaced, and the new one keeps the id that it was given" {
+  with_server(() => {
+    health = add_late_health().health
+    (retrying, direct) = (with_key(health, "A"), adding("business", "health"))
+    proposal = propose(retrying, direct, remove: "2")
+    expect proposal.json_at("waiting_for") == `["health"]`
+    expect propose(retrying, direct, remove: "2").body == proposal.body
+    expect impact_of(proposal).json_at("copies")
+      == "[{difference("health", side("2915", false), side("1450", true))}]"
+
+    _ = propose(health, adding("business", "tax"))  // This takes the next id.
+    _ = consent(health, proposal, "health")
+    applied = apply(with_key(admin(), "B"), proposal)
+    expect applied.status() == 200 and apply(with_key(admin(), "B"), proposal).body == applied.body
+
+    listed = transfers_listed()
+    expect listed.int_at("items.size") == 2 and listed.int_at("items.0.id") == 1
+    expect listed.json_at("items.1") == proposal.json_at("add.0")
+    expect add_transfer(health, "tax", "health").int_at("id") == 5
+  })
+}
+
+test "an outdated proposal can't be applied, even once the field is as it was" {
+  with_server(() => {
+    Stewards { tax, health, police: _ } = add_late_health()
+    proposal = propose_earlier(health)
+    _ = (consent(tax, proposal, "tax"), put_copy(health, "health", 1700))
+    expect status_of(proposal) == "open"
+
+    _ = (put_copy(health, "health", 1800), put_copy(health, "health", 1700))
+    expect status_of(proposal) == "outdated"
+    for reply in [impact_of(proposal), consent(tax, proposal, "tax"), apply(health, proposal)] {
+      expect is_conflict(reply, "outdated")
+    }
+
+    expect transfers_listed().text_at("items.0.schedule.0") == "mon 02:00"
+    expect health.delete(path_of(proposal)).status() == 204
+  })
+}
+
+test "of two proposals that are applied at once, one takes effect whole" {
+  first = each(0, 1)
+  with_server(() => {
+    Stewards { tax, health, police: _ } = add_late_health()
+    earlier = propose_earlier(health)
+    later = propose(health, reschedule: "{moving(1, "04:00", 30)},{moving(2, "04:45", 20)}")
+    _ = (consent(tax, earlier, "tax"), consent(tax, later, "tax"))
+
+    // Tax's part isn't made without health's.
+    saved = saved_rows()
+    expect is_conflict(apply(health, later), "not_agreed") and saved_rows() == saved
+    _ = consent(health, later, "health")
+
+    both = [(earlier, "01:30", "02:15"), (later, "04:00", "04:45")]
+    replies = tasks.map_index(2, i => apply(health, both[(first + i) % 2].0))
+    won = replies.find_where(reply => reply.status() == 200) else panic("one is applied")
+    expect is_conflict(replies[1 - won], "outdated")
+
+    (_, into_tax, into_health) = both[(first + won) % 2]
+    expect transfers_listed().json_at("items.0.schedule") == json.encode(daily(into_tax))
+    expect transfers_listed().json_at("items.1.schedule") == json.encode(daily(into_health))
+    _ = put_copy(health, "health", 1)
+    expect findings_under("/fields/address").int_at("missed_targets.0.worst_delay_minutes") == 1505
+  })
+}
+
+test "a proposal isn't applied by a consent that has lapsed" {
+  with_server(() => {
+    Stewards { tax, health, police: _ } = add_late_health()
+    proposal = propose_earlier(health)
+    _ = consent(tax, proposal, "tax")
+    again = with_new_token("again", 3)
+    expect waiting_for(proposal) == `["tax"]` and is_conflict(apply(health, proposal), "not_agreed")
+
+    _ = consent(admin(), proposal, "tax")
+    restart_with_admin_token("another token for the admin")
+    expect is_conflict(apply(health, proposal), "not_agreed")
+
+    expect consent(again, proposal, "tax").status() == 204
+    start([])
+    expect apply(health, proposal).status() == 200
+  })
+}
+
 // ## Drawn changes
 
 data Trial { stewards: List<TestClient>, expected: Register }
@@ -1150,7 +1284,7 @@ test "a token signs in until it's said to be revoked or replaced, and never afte
 
 data Write { method: Str, path: Str, body: Str = "\{}", steward_of: Str? = none }
 
-// One for each route that writes. Each works after those before it.
+// At least one for each route that writes. Each works after those before it.
 const writes: List<Write> = [
   Write { method: "POST", path: "/agencies", body: `{"code":"roads","name":"Roads"}` },
   Write { method: "POST", path: "/accounts", body: `{"name":"Jaan","role":"coordinator"}` },
@@ -1191,10 +1325,32 @@ const writes: List<Write> = [
   Write { method: "PUT", path: "/fields/debt/proposals/1/consents/roads", steward_of: "roads" },
   Write { method: "DELETE", path: "/fields/debt/proposals/1/consents/roads", steward_of: "roads" },
   Write { method: "DELETE", path: "/fields/debt/proposals/1" },
+  Write {
+    method: "POST",
+    path: "/fields/debt/proposals",
+    body: `{"title":"Later","reschedule":[{"id":1,"schedule":["wed 12:00"],"duration_minutes":5}]}`,
+  },
+  Write { method: "PUT", path: "/fields/debt/proposals/2/consents/roads" },
+  Write { method: "POST", path: "/fields/debt/proposals/2/apply" },
   Write { method: "DELETE", path: "/fields/debt/transfers/1", steward_of: "roads" },
   Write { method: "DELETE", path: "/fields/debt/copies/roads", steward_of: "roads" },
   Write { method: "DELETE", path: "/fields/debt", steward_of: "tax" },
 ]
+
+fn expect_a_write_for_each_route() {
+  for (method, route) in scenarios.served_routes() {
+    expect method == "GET"
+      or writes.any(write => write.method == method and fits(write.path, route))
+  }
+}
+
+fn fits(path: Str, route: Str) -> Bool {
+  (given, wanted) = (path.split('/').list(), route.split('/').list())
+  given.size == wanted.size
+    and List
+      .filled_by(given.size, at => wanted[at].starts_with(":") or wanted[at] == given[at])
+      .all(fit => fit)
+}
 
 fn everything_saved() -> (List<Text>, List<List<Text?>>) {
   (
@@ -1210,7 +1366,7 @@ test "no route saves a request that was under way when its token was revoked or 
   ending = each("DELETE", "POST")
   with_server(() => {
     _ = join("tax")
-    expect writes.size == scenarios.served_routes().count(route => route.0 != "GET")
+    expect_a_write_for_each_route()
 
     for write in writes {
       id = add_account("Mari", write.steward_of)
@@ -1285,7 +1441,7 @@ test "a repeated revocation gets its first 204, and doesn't end a token handed o
 test "no route takes a repeat as a new write, except to hand out a token" {
   with_server(() => {
     _ = join("tax")
-    expect writes.size == scenarios.served_routes().count(route => route.0 != "GET")
+    expect_a_write_for_each_route()
 
     var firsts = List<Reply>()
     for latest in writes {
@@ -1299,7 +1455,7 @@ test "no route takes a repeat as a new write, except to hand out a token" {
           continue
         }
 
-        if write.shows_removed_row() {
+        if write.shows_removed_row(first) {
           expect is_conflict(again, "already_done")
         } else {
           expect (again.status(), again.body) == (first.status(), first.body)
@@ -1318,9 +1474,12 @@ fn Write.send_with_key(self, key: Str) -> Reply {
 }
 
 // Whether its reply had a field, a transfer or a proposal that isn't there any more.
-fn Write.shows_removed_row(self) -> Bool {
+fn Write.shows_removed_row(self, reply: Reply) -> Bool {
   if @path == "/fields" { return test_db.rows("select code from field") == [] }
-  if @path.ends_with("/proposals") { return test_db.rows("select id from proposal") == [] }
+  if @method == "POST" and @path.contains("/proposals") {
+    return test_db.rows("select id from proposal where id = {reply.int_at("id")}") == []
+  }
+
   @method != "DELETE"
     and @path.contains("/transfers")
     and test_db.rows("select id from transfer") == []
@@ -1389,12 +1548,18 @@ fn set_up_agency(name: Str) -> Customer {
     expect admin().put("/fields/{source}/copies/{holder}/approval", "").status() == 204
 
     moves = "{moving(id - 2, "01:00", 5)},{moving(id - 1, "02:00", 5)}"
-    lists = "\"add\":[{body}],\"reschedule\":[{moves}],\"remove\":[{id}]"
+    lists = "\"add\":[{adding(source, holder)}],\"reschedule\":[{moves}],\"remove\":[{id}]"
     proposal = "\{\"title\":\"{name}'s\",{lists}}"
-    for author in [of_source, of_holder] {
-      made = author.post("/fields/{source}/proposals", proposal).int_at("id")
-      expect of_holder.put("/fields/{source}/proposals/{made}/consents/{holder}", "").status()
-        == 204
+    proposals = "/fields/{source}/proposals"
+    done = of_source.post(proposals, "\{\"title\":\"{name}'s\",\"add\":[{body}]}").int_at("id")
+    expect of_holder.put("{proposals}/{done}/consents/{holder}", "").status() == 204
+    expect of_source.post("{proposals}/{done}/apply", "").status() == 200
+
+    // The holder's own proposal stays agreed, and the source's doesn't.
+    for (author, stays_agreed) in [(of_source, false), (of_holder, true)] {
+      given = "{proposals}/{author.post(proposals, proposal).int_at("id")}/consents/{holder}"
+      expect of_holder.put(given, "").status() == 204
+      if not stays_agreed { expect of_holder.delete(given).status() == 204 }
     }
   }
 
@@ -1420,6 +1585,7 @@ fn set_up_agency(name: Str) -> Customer {
       ([steward], "select * from field where source <> {own}"),
       ([steward], "select * from field_copy where agency <> {own}"),
       ([steward], "select * from transfer where receiver <> {own}"),
+      ([steward], "select proposal, agency, account from consent where agency <> {own}"),
       (
         [steward],
         "select id, title, changes from proposal where author not in (select id from account where agency = {own})",

@@ -73,8 +73,12 @@ pub fn Proposal.check_open(self) {
     :open => {}
     :outdated =>
       fail error.conflict("the field has changed since that was proposed", code: "outdated")
-    :applied => fail error.conflict("that proposal has been applied", code: "already_applied")
+    :applied => fail already_applied()
   }
+}
+
+fn already_applied() -> error.Error {
+  error.conflict("that proposal has been applied", code: "already_applied")
 }
 
 fn every_proposal() -> sql.Rows<Proposal> {
@@ -201,6 +205,8 @@ fn with_new_id(edit tx: Tx, new: NewTransfer) -> Transfer {
 }
 
 fn remove_proposal(editor: Editor, edit tx: Tx, field: Code, id: Int) {
-  own = access.proposals_of(editor.act_as(find(edit tx, field, id).author), field)
+  proposal = find(edit tx, field, id)
+  own = access.proposals_of(editor.act_as(proposal.author), field)
+  if proposal.status is :applied { fail already_applied() }
   tx.must_change("delete from {own} where id = {id}")
 }

@@ -86,7 +86,7 @@ fn remove_transfer(editor: Editor, edit tx: Tx, field: Code, id: Int) {
   })
 }
 
-fn receiver_of(edit tx: Tx, field: Code, id: Int) -> Text {
+pub fn receiver_of(edit tx: Tx, field: Code, id: Int) -> Text {
   error.found(tx.one<Text>("select receiver from {access.transfers(field)} where id = {id}"))
 }
 

@@ -1,0 +1,56 @@
+// Makes a proposal's changes, once the agencies have agreed to them.
+import server/db { Tx }
+import server/http
+import server/verbs { Verbs }
+import ./access { Agreement, Editor, Login }
+import ./changes { Changes }
+import ./inputs { Code }
+import ./network
+import ./proposals { ProposalView }
+import ./transfers
+
+pub fn add_routes(edit router: http.Router<Login>) {
+  router.change("POST /fields/:field/proposals/:id/apply", apply)
+}
+
+fn apply(editor: Editor, edit tx: Tx, field: Code, id: Int) -> ProposalView {
+  proposal = proposals.find(edit tx, field, id)
+  author = editor.act_as(proposal.author)
+  proposal.check_open()
+
+  agreement = access.agreement_to(edit tx, id)
+  network.change(edit tx, field, (same, changing) => {
+    make(edit same, changing, proposal.changes.value, agreement)
+  })
+
+  // This comes last, since a trigger has just outdated every proposal that was open.
+  tx.must_change(
+    "update {access.proposals_of(author, field)} set status = 'applied' where id = {id}"
+  )
+  proposals.find(edit tx, field, id).view()
+}
+
+// Each write is made by its receiver's consent, and fails the transaction if that's missing.
+fn make(edit tx: Tx, field: Code, proposed: Changes, agreement: Agreement) {
+  for id in proposed.remove {
+    mandate = agreement.act_for(transfers.receiver_of(edit tx, field, id.value))
+    tx.must_change("delete from {access.transfers_to(mandate, field)} where id = {id}")
+  }
+
+  for entry in proposed.reschedule {
+    mandate = agreement.act_for(transfers.receiver_of(edit tx, field, entry.id.value))
+    tx.must_change("""
+      update {access.transfers_to(mandate, field)}
+      set schedule = {entry.schedule}::text[], duration_minutes = {entry.duration_minutes}
+      where id = {entry.id}
+      """)
+  }
+
+  for new in proposed.add {
+    mandate = agreement.act_for(new.receiver)
+    tx.execute("""
+      insert into {access.transfers_to(mandate, field)} (id, field, sender, receiver, schedule, duration_minutes)
+      values ({new.id}, {field}, {new.sender}, {new.receiver}, {new.schedule}::text[], {new.duration_minutes})
+      """)
+  }
+}
