@@ -297,14 +297,15 @@ pub fn standing_consents() -> sql.Rows<Consents> {
 
 data Given is Row { agency: Text, account: Int }
 
-pub fn agreement_to(edit tx: Tx, proposal: Int) -> Agreement {
+pub fn Editor.find_agreement(self, edit tx: Tx, proposal: Int) -> Agreement {
   given = tx.all<Given>("select * from {standing_consents()} where proposal = {proposal}")
 
-  // Without this lock, a token could be revoked, and the caller told so, before this commits. If
-  // one has been since the transaction began, the lock has it start again.
-  signers = given.map(consent => consent.account)
+  // Without this lock, one of these accounts' tokens could be said to be revoked before this
+  // commits. If it already has been, the lock has the transaction start again. It isn't a shared
+  // lock, since a stream of those could keep a revocation waiting.
+  relied_on = given.map(consent => consent.account) + [@login.account]
   _ = tx.all<Int>(
-    "select id from {Accounts.rows()} where id = any({signers}) order by id for share"
+    "select id from {Accounts.rows()} where id = any({relied_on}) order by id for no key update"
   )
 
   Agreement { agencies: given.map(consent => consent.agency) }

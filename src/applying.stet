@@ -18,7 +18,7 @@ fn apply(editor: Editor, edit tx: Tx, field: Code, id: Int) -> ProposalView {
   author = editor.act_as(proposal.author)
   proposal.check_open()
 
-  agreement = access.agreement_to(edit tx, id)
+  agreement = editor.find_agreement(edit tx, id)
   network.change(edit tx, field, (same, changing) => {
     make(edit same, changing, proposal.changes.value, agreement)
   })

@@ -1,29 +1,12 @@
 #!/usr/bin/env python3
 """Fills a field to every quota in the built server, and asks for its forecast and findings."""
-import http.client
-import json
-import os
-import secrets
-import subprocess
 import time
+
+from client import call, run
 
 COPIES, TRANSFERS, WEEKLY_RUNS = 1000, 2000, 25_000
 WEEK = 7 * 24 * 60
-TOKEN = secrets.token_hex(16)
 FIELD = "/fields/address"
-
-
-def call(method, path, body=None, status=200, key=None):
-    connection = http.client.HTTPConnection("127.0.0.1", int(os.environ["PORT"]), timeout=120)
-    headers = {"authorization": f"Bearer {TOKEN}", "content-type": "application/json"}
-    if key is not None:
-        headers["idempotency-key"] = key
-    connection.request(method, path, None if body is None else json.dumps(body), headers)
-    reply = connection.getresponse()
-    text = reply.read()
-    connection.close()
-    assert reply.status == status, (method, path, reply.status, text[:300])
-    return json.loads(text) if text else None
 
 
 def timed_get(path):
@@ -31,15 +14,6 @@ def timed_get(path):
     reply = call("GET", path)
     print(f"{time.monotonic() - began:.2f} s: GET {path}")
     return reply
-
-
-def wait_for_server():
-    for _ in range(600):
-        try:
-            return call("GET", "/agencies")
-        except OSError:
-            time.sleep(0.1)
-    raise SystemExit("the server didn't start")
 
 
 def add_transfer(sender, receiver, minutes, duration, status=201):
@@ -102,10 +76,4 @@ def check():
     assert len(timed_get("/findings")["items"][0]["missed_targets"]) == COPIES
 
 
-server = subprocess.Popen([os.environ["PROGRAM"]], env={**os.environ, "ADMIN_TOKEN": TOKEN})
-try:
-    wait_for_server()
-    check()
-finally:
-    server.terminate()
-    server.wait()
+run(check)

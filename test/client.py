@@ -1,0 +1,41 @@
+"""Starts the built server for a script, and calls it."""
+import http.client
+import json
+import os
+import secrets
+import subprocess
+import time
+
+TOKEN = secrets.token_hex(16)
+
+
+def call(method, path, body=None, status=200, key=None, token=TOKEN):
+    connection = http.client.HTTPConnection("127.0.0.1", int(os.environ["PORT"]), timeout=120)
+    headers = {"authorization": f"Bearer {token}", "content-type": "application/json"}
+    if key is not None:
+        headers["idempotency-key"] = key
+    connection.request(method, path, None if body is None else json.dumps(body), headers)
+    reply = connection.getresponse()
+    text = reply.read()
+    connection.close()
+    assert status in (reply.status, None), (method, path, reply.status, text[:300])
+    return json.loads(text) if text else None
+
+
+def wait_for_server():
+    for _ in range(600):
+        try:
+            return call("GET", "/agencies")
+        except OSError:
+            time.sleep(0.1)
+    raise SystemExit("the server didn't start")
+
+
+def run(check):
+    server = subprocess.Popen([os.environ["PROGRAM"]], env={**os.environ, "ADMIN_TOKEN": TOKEN})
+    try:
+        wait_for_server()
+        check()
+    finally:
+        server.terminate()
+        server.wait()
