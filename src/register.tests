@@ -27,7 +27,7 @@ pub table Target | minutes: Int {
 }
 
 // A transfer is named by its place among its field's, counting round.
-type Nth = Int where 0 <= it <= 5
+pub type Nth = Int where 0 <= it <= 5
 
 pub type Change =
   | add_transfer(sender: Agency, receiver: Agency, timing: Timing)
@@ -52,7 +52,7 @@ pub data Register { fields: Map<FieldName, Network> = Map() }
 
 const no_id = Id<Transfers>(0)
 
-fn agency_named(name: Str) -> Agency { Agency.from_name(name) else panic("the model named it") }
+pub fn agency_named(name: Str) -> Agency { Agency.from_name(name) else panic("the model named it") }
 
 pub fn Register.request(self, step: Step) -> Request {
   field = @fields.get(step.field)
@@ -115,7 +115,7 @@ pub fn Request.send(self, client: TestClient) -> Reply {
   }
 }
 
-fn Timing.json(self) -> json.Writer {
+pub fn Timing.json(self) -> json.Writer {
   json.object().put("schedule", [@due].map(due => "{due}")).put("duration_minutes", @minutes)
 }
 
@@ -168,7 +168,7 @@ fn Register.answer(edit self, request: Request, new_id: Int) -> Answer {
 }
 
 // Makes the change, whatever that does to the field's lineage.
-fn make(edit field: Network, request: Request, new_id: Int) -> Answer {
+pub fn make(edit field: Network, request: Request, new_id: Int) -> Answer {
   owner = request.owner.name
   place = field.copies.find_where(held => held.agency == owner)
   match request.step.change {
@@ -218,7 +218,7 @@ fn make(edit field: Network, request: Request, new_id: Int) -> Answer {
   (204, "")
 }
 
-fn broken_rule(field: Network) -> Text? {
+pub fn broken_rule(field: Network) -> Text? {
   approved = field.copies.filter(held => held.is_approved).map(held => "{held.agency}")
   if field.transfers.any(
     transfer => transfer.sender != field.source and not approved.has(transfer.sender)
