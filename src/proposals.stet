@@ -16,8 +16,12 @@ import ./network
 import ./transfers { NewTransfer, Transfer }
 
 pub fn add_routes(edit router: http.Router<Login>) {
-  router.query("GET /proposals", list_waiting)
-  router.query("GET /fields/:field/proposals", list_proposals)
+  // A page of the largest proposals takes about a second to read and write.
+  router.with(http.Options { cpu: 10s }, group => {
+    group.query("GET /proposals", list_waiting)
+    group.query("GET /fields/:field/proposals", list_proposals)
+  })
+
   router.query("GET /fields/:field/proposals/:id", show_proposal)
   router.change("DELETE /fields/:field/proposals/:id", remove_proposal)
 
