@@ -146,6 +146,8 @@ pub fn Editor.act_for(self, agency: Str) -> Mandate {
 // The agencies whose consent to one proposal stands.
 pub check Agreement { agencies: List<Text> }
 
+pub spec fn Agreement.covers(self, mandate: Mandate) -> Bool { @agencies.has(mandate.agency) }
+
 pub fn Agreement.act_for(self, agency: Str) -> Mandate {
   claim succeeds == @agencies.has(agency)
   claim if succeeds { result.agency == agency }

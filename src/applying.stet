@@ -14,6 +14,13 @@ pub fn add_routes(edit router: http.Router<Login>) {
 }
 
 fn apply(editor: Editor, edit tx: Tx, field: Code, id: Int) -> ProposalView {
+  // The changes are those of the open proposal in the path, and so are the consents.
+  claim before make(_, _, proposed, agreed) {
+    (any proposals.find(_, of, named) returned found {
+      of == field and named == id and found.status is :open and found.changes.value == proposed
+    }) and any Editor.find_agreement(_, _, named) returned given { named == id and given == agreed }
+  }
+
   proposal = proposals.find(edit tx, field, id)
   author = editor.act_as(proposal.author)
   proposal.check_open()
@@ -32,6 +39,8 @@ fn apply(editor: Editor, edit tx: Tx, field: Code, id: Int) -> ProposalView {
 
 // Each write is made by its receiver's consent, and fails the transaction if that's missing.
 fn make(edit tx: Tx, field: Code, proposed: Changes, agreement: Agreement) {
+  claim before access.transfers_to(mandate, _) { agreement.covers(mandate) }
+
   for id in proposed.remove {
     mandate = agreement.act_for(transfers.receiver_of(edit tx, field, id.value))
     tx.must_change("delete from {access.transfers_to(mandate, field)} where id = {id}")
