@@ -1,7 +1,11 @@
 # Notes
 
 ## Open questions about the spec
-None.
+- **Should a revocation wait for the writes that its token already has in the database?** Rule 8 has
+  a gap. A write that has checked its token, and is then held up by a lock, can be saved just after
+  the revocation's 204. Applying a proposal locks the accounts that it relies on, and so has no such
+  gap. We left the other routes as they were, since that lock would make all of one account's writes
+  take turns.
 
 ## Rules that must always hold
 1. A transfer carries only what had arrived before it began.

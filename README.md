@@ -35,6 +35,32 @@ The forecast says that a correction made on Monday at 11:00 reaches the police a
 board's old address overwrites it on Tuesday at 02:00, so it only settles on Wednesday at 12:10. The
 findings say that the same route can make the police miss their target.
 
+## A proposal, from start to end
+
+A proposal shows what a change would do before it's made. Here the tax board's steward proposes that
+the police stop copying from tax, and that tax copies a day earlier. Each of the two has to consent.
+
+    as() { local ADMIN_TOKEN=$1; shift; call "$@"; }
+    steward() {
+      id=$(call POST /accounts "{\"name\": \"Mari\", \"role\": \"steward\", \"agency\": \"$1\"}" | tr -dc 0-9)
+      call POST "/accounts/$id/token" | cut -d'"' -f4
+    }
+    tax=$(steward tax) police=$(steward police)
+
+    as "$tax" POST /fields/address/proposals '{"title": "Stop the slow route", "remove": [3],
+      "reschedule": [{"id": 1, "schedule": ["mon 02:00"], "duration_minutes": 30}]}'
+    as "$police" GET /proposals                                  # It waits for the police, and for tax.
+    as "$police" GET /fields/address/proposals/1/impact          # The police would meet their target.
+    as "$police" GET '/fields/address/proposals/1/forecast?corrected_at=2027-03-01T09:00:00Z'
+    as "$police" PUT /fields/address/proposals/1/consents/police
+    as "$tax" POST /fields/address/proposals/1/apply             # 409 not_agreed: proposing isn't consenting.
+    as "$tax" PUT /fields/address/proposals/1/consents/tax
+    as "$tax" POST /fields/address/proposals/1/apply             # Its status is now "applied".
+    call GET '/fields/address/forecast?corrected_at=2027-03-01T09:00:00Z'   # It's the one that was shown.
+
+Any other change to the field in the meantime would have made the proposal `outdated`, and its author
+would have had to propose it again.
+
 ## Routes
 
 Every route but `/healthz` needs a bearer token. A steward acts for their own agency, and a
@@ -54,6 +80,14 @@ coordinator for any. A list takes `limit` and `after`, which is the last page's 
 | `GET /fields/:field/forecast` | anyone | `corrected_at`, which is now by default |
 | `GET /fields/:field/findings` | anyone | `from`, now by default, and `weeks`, 1 to 53 and 53 by default |
 | `GET /findings` | coordinator | the same, for each field |
+| `POST /fields/:field/proposals` | anyone | `title`, and 1 to 50 entries in `add`, `reschedule` and `remove` |
+| `GET /fields/:field/proposals`, and `/:id` | anyone | |
+| `GET /fields/:field/proposals/:id/forecast`, `/findings` | anyone | as for the field's own |
+| `GET /fields/:field/proposals/:id/impact` | anyone | `from` and `weeks`, as for findings |
+| `PUT`, `DELETE /fields/:field/proposals/:id/consents/:agency` | that agency | |
+| `POST /fields/:field/proposals/:id/apply` | the author, or a coordinator | |
+| `DELETE /fields/:field/proposals/:id` | the same | |
+| `GET /proposals` | anyone | |
 
 Schedules are in Estonian time. Other times are RFC 3339, so write a `+` in a query as `%2B`. A time
 in a query has to be in the years 2000 to 2999 in UTC, even if it came from a finding.
@@ -66,9 +100,19 @@ in a query has to be in the years 2000 to 2999 in UTC, even if it came from a fi
   `overwrites` has a `corrected_at`, whose forecast shows it happening, if that's within 69 weeks.
 - An **overwrite** has a transfer's first run that lands an `old_value`, a run that had brought the
   `new_value`, and how many of the transfer's `runs` do that.
+- A **proposal** has transfers to `add`, others to `reschedule` (`id`, `schedule` and
+  `duration_minutes`) and ids to `remove`. Only their result has to keep the rules. Its `status` is
+  `open`, `outdated` or `applied`. While it's open, `waiting_for` lists each receiver of those
+  transfers that hasn't consented. A consent lapses with the token that last gave it.
+- An **impact** lists the `copies` whose `before` and `after` differ. Each side has
+  `worst_delay_minutes`, which is null if a correction never settles, `meets_target`, and the ids of
+  the transfers that the copy is `overwritten_by`.
+- `GET /proposals` lists those that wait for the steward's agency, or every open one for a
+  coordinator, each with its `field`. Applied ones stay in the field's list until it's removed.
 
 A change that breaks a rule gets 409, with a `code`: `writes_to_source`, `untraced_copy`,
-`unapproved_sender`, `no_copy`, `still_copied`, `code_taken` or `over_quota`.
+`unapproved_sender`, `no_copy`, `still_copied`, `code_taken` or `over_quota`. A proposal's routes
+also have `not_agreed`, `outdated` and `already_applied`.
 
 ## Retrying a write
 
@@ -76,8 +120,8 @@ Give each write a new, random `idempotency-key` header. If you get no reply, or 
 same request again with the same key, from the same account. A key lasts 24 hours from the write,
 and in that time:
 - A repeat changes nothing. It gets the first reply, with the header `x-already-done`, even if that
-  is out of date. But if the reply had a field or a transfer that has since been removed, it gets
-  409 `already_done`.
+  is out of date. But if the reply had a field, a transfer or a proposal that has since been removed,
+  it gets 409 `already_done`. The transfers that a proposal names don't count for that.
 - A different request with that key gets 409 `key_reused`.
 - A write that was refused doesn't use up its key.
 
@@ -100,6 +144,8 @@ other, even one that you've just revoked. So if one of those leaks:
 3. Hand out new tokens for the accounts that you know, and start the other servers with the new
    setting.
 
+Each consent that those tokens gave lapses, so open proposals need them again.
+
 ## Limits
 
 - An agency may be the source of 10,000 fields. A run may take 4 weeks, and a target may be 52.
@@ -107,6 +153,8 @@ other, even one that you've just revoked. So if one of those leaks:
   a few seconds and 100 to 150 MB.
 - Agencies share a field's quotas, and a copy counts before it's approved. So one steward can use
   them up, until a coordinator removes a transfer.
+- An account may have 20 unapplied proposals on a field. A proposal's body may be 640 KiB, which has
+  room for all of a field's runs. A page of 100 such proposals holds up one core for about a second.
 - There's no rate limit. A caller who asks for a full field's findings dozens of times at once can
   use 2 GB and make other requests time out, until a coordinator revokes their token.
 
@@ -132,6 +180,14 @@ Proved, for every input:
   the check reads the right rows, and that a change which fails it is undone, is only tested.
 - A steward who asks to act for another agency is refused. Knowing who the caller is, and keeping a
   change to that agency's rows, is only tested.
+- A proposal's previews are of a field that has its added transfers, lacks its removed ones, has the
+  new times for its rescheduled ones, and has every other as it was. That the right proposal and
+  field are read for them is only tested.
+- The agencies that a proposal needs are exactly the receivers of the transfers that it names, and
+  the field that it previews has every other agency's transfers as they were.
+- Applying only goes on to write if the proposal was found open, and only writes as an agency that's
+  among the consents found for that proposal. Finding which consents stand is only tested.
+- A steward who asks to act as another proposal's author is refused.
 
 Only tested:
 - Turning schedules into runs. It's compared with a calendar of the tests' own, at every change of
@@ -147,11 +203,19 @@ Only tested:
 - That each route asks for the right agency or role. Every route is tried as another agency's
   steward.
 - That a token which is revoked or replaced saves nothing more. Every route that writes is tried
-  with a request that was already under way.
+  with a request whose body was still on its way. NOTES.md has a case that this leaves out.
 - That such a token never signs in again. Every token is tried after each of a generated sequence of
   replacements, revocations and changes of `ADMIN_TOKEN`.
 - That a repeat with its key changes nothing. Every route that writes is repeated after each later
   write, including the one that undoes it. The 24 hours are tried on a copy and on a transfer.
+- That applying saves just what was previewed, whole and once, and that nothing else about a
+  proposal changes a forecast or a finding. Generated sequences of proposals, consents, new tokens
+  and other changes are compared with a model, and those made at once have to end as some order of
+  them does. Impacts are compared with the model that follows all the runs.
+- That a proposal isn't applied after a consent is said to have ended. A script holds one up on a
+  lock, and then withdraws the consent or ends a token.
+- That each kind of change outdates a field's proposals, and that a write which changes nothing
+  doesn't. Triggers do that, so it covers a write made directly in SQL too.
 
 The database also refuses a stored token for account 1, and any copy or transfer that would write
 over a source. But a write made directly in SQL could leave an approved copy untraced. That runs are
