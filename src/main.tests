@@ -1656,7 +1656,7 @@ fn set_up_agency(name: Str) -> Customer {
       .put("duration_minutes", 5)
       .put("schedule", ["mon 12:00"].map(due => "{due}"))
       .finish()
-    for _ in 0..2 {
+    for _ in 0..3 {
       expect of_holder.post("/fields/{source}/transfers", body).status() == 201
     }
 
@@ -1664,21 +1664,6 @@ fn set_up_agency(name: Str) -> Customer {
     timing = `{"schedule":["tue 12:00"],"duration_minutes":9}`
     expect of_holder.put("/fields/{source}/transfers/{id}", timing).status() == 200
     expect admin().put("/fields/{source}/copies/{holder}/approval", "").status() == 204
-
-    moves = "{moving(id - 2, "01:00", 5)},{moving(id - 1, "02:00", 5)}"
-    lists = "\"add\":[{adding(source, holder)}],\"reschedule\":[{moves}],\"remove\":[{id}]"
-    proposal = "\{\"title\":\"{name}'s\",{lists}}"
-    proposals = "/fields/{source}/proposals"
-    done = of_source.post(proposals, "\{\"title\":\"{name}'s\",\"add\":[{body}]}").int_at("id")
-    expect of_holder.put("{proposals}/{done}/consents/{holder}", "").status() == 204
-    expect of_source.post("{proposals}/{done}/apply", "").status() == 200
-
-    // The holder's own proposal stays agreed, and the source's doesn't.
-    for (author, stays_agreed) in [(of_source, false), (of_holder, true)] {
-      given = "{proposals}/{author.post(proposals, proposal).int_at("id")}/consents/{holder}"
-      expect of_holder.put(given, "").status() == 204
-      if not stays_agreed { expect of_holder.delete(given).status() == 204 }
-    }
   }
 
   // The test only tries a second page, or a coordinator's account, if it has been shown one.
@@ -1686,6 +1671,19 @@ fn set_up_agency(name: Str) -> Customer {
   _ = admin().put("/fields/{own}/copies/{own}-third", `{"target_minutes":60}`)
   next = steward.get("/fields/{own}/copies?limit=1").text_at("next")
   expect steward.get("/fields/{own}/copies?after={next}").int_at("items.size") == 1
+
+  // These come after the fields' other changes, which would outdate them. The steward's is agreed
+  // in the partner's field, and isn't in their own. The partner's is agreed, but isn't the
+  // steward's to apply.
+  ready = add_agreed_proposal(steward, steward, partner, own)
+  for method in ["DELETE", "PUT"] {
+    expect steward.call(method, "{ready}/consents/{own}", "").status() == 204
+  }
+
+  withdrawn = add_agreed_proposal(steward, other, own, partner)
+  expect other.delete("{withdrawn}/consents/{partner}").status() == 204
+  _ = add_agreed_proposal(other, other, own, partner)
+
   field = "/fields/{own}"
   for list in ["/agencies", "/fields", "/proposals", "{field}/transfers", "{field}/proposals"] {
     after = admin().get("{list}?limit=1").text_at("next")
@@ -1716,6 +1714,23 @@ fn set_up_agency(name: Str) -> Customer {
       (steward, "/fields/:field/copies/:agency/approval"),
     ],
   }
+}
+
+// Proposes each kind of change to the source's field, and returns the proposal's path.
+fn add_agreed_proposal(
+  author: TestClient,
+  of_holder: TestClient,
+  source: Str,
+  holder: Str,
+) -> Text {
+  id = author.get("/fields/{source}/transfers").int_at("items.0.id")
+  moves = "{moving(id, "01:00", 5)},{moving(id + 1, "02:00", 5)}"
+  lists =
+    "\"add\":[{adding(source, holder)}],\"reschedule\":[{moves}],\"remove\":[{id + 2},{id + 3}]"
+  made = author.post("/fields/{source}/proposals", "\{\"title\":\"For {holder}\",{lists}}")
+  path = "/fields/{source}/proposals/{made.int_at("id")}"
+  expect of_holder.put("{path}/consents/{holder}", "").status() == 204
+  path
 }
 
 // Everyone who is signed in may read the whole register, so only the rules above apply.
