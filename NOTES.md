@@ -1,11 +1,10 @@
 # Notes
 
 ## Open questions about the spec
-- **Should a revocation wait for the writes that its token already has in the database?** Rule 8 has
-  a gap. A write that has checked its token, and is then held up by a lock, can be saved just after
-  the revocation's 204. Applying a proposal locks the accounts that it relies on, and so has no such
-  gap. We left the other routes as they were, since that lock would make all of one account's writes
-  take turns.
+- **Should a field be handed over to an agency that holds a copy of it?** The ticket doesn't say.
+  Keeping the copy would let transfers write over the source (rule 4), and dropping it would change
+  the forecasts (rule 14). So that gets 409 `writes_to_source`, even if nothing fills the copy. The
+  copy has to be removed first, and so does each transfer that reads from it.
 
 ## Rules that must always hold
 1. A transfer carries only what had arrived before it began.
@@ -19,6 +18,10 @@
 7. A steward changes only their own agency's entries, unless they apply a proposal that the others
    have consented to. They can't approve a copy.
 8. No change takes effect after its token is revoked or replaced, even if it was already under way.
+   **Known fault, which a later ticket will mend:** a write that has checked its token, and is then
+   held up by a lock, can be saved just after the revocation or replacement is answered. Those should
+   wait for it, even if one account's writes then take turns. So far they only wait for a handover,
+   and for a proposal that's being applied.
 9. Once an account's token is said to be revoked or replaced, no earlier token of that account signs
    in again.
 10. Only the present `ADMIN_TOKEN` signs in to account 1.
@@ -27,6 +30,9 @@
 12. A proposal changes none of its field's forecasts or findings until it's applied. Then it takes
     effect whole and once, and they're exactly those that it showed.
 13. No proposal changes an agency's transfers unless that agency's consent stands when it's applied.
+14. A handover moves no arrival. The field's forecasts and findings are as before, but for the
+    source's name.
+15. A handover takes effect whole, and one that's refused changes nothing.
 
 ## Other rules
 - Schedules follow Estonian clocks, with summer time. A run at a time that the clocks skip begins an
@@ -43,7 +49,13 @@
   settle. It's in doubt if an old value is still upstream of it, and something that landed in it in
   the last 53 weeks had left the source 16 weeks or more before. (If those weeks begin before summer
   time came back in 2002, the first is enough.)
-- A field's source never changes. A field can be removed once it has no copies.
+- A field's source only changes by a coordinator's handover, which needs no consent. The new source
+  becomes the sender of the field's transfers that read from the old one, which is left with no copy.
+- A handover makes the field's open proposals outdated, even if it changes no transfer. Every proposal
+  keeps the senders that it was written with.
+- A field counts toward its present source's quota. Naming that source in a handover gets 200 and
+  changes nothing, even if its quota is full.
+- A field can be removed once it has no copies, by its present source's stewards or a coordinator.
 - Removing a copy removes the transfers that fill it. It's refused while another transfer reads from
   the copy, and so is withdrawing its approval.
 - A transfer belongs to its receiver. The sender's steward can't remove it, but a coordinator can.
