@@ -30,7 +30,9 @@ claim before access.copies_to_approve(_, field) inside network.change { is_being
 claim before access.transfers_to(_, field) inside network.change { is_being_changed(field) }
 
 spec fn is_being_changed(field: Str) -> Bool {
-  network.source_of(field: field) returned _ and network.check_lineage never called
+  network.check_exists(field: field) returned _
+    and network.source_of never called
+    and network.check_lineage never called
 }
 
 fn add_routes(edit router: http.Router<Login>) {

@@ -373,6 +373,14 @@ test "a coordinator approves a copy once it traces back, and only then may it be
   })
 }
 
+test "a change to an unknown field's copy says that it's the field that is missing" {
+  with_server(() => {
+    for reply in [approve("tax"), withdraw("tax"), admin().delete("/fields/address/copies/tax")] {
+      expect reply.status() == 404 and reply.contains("no field has that code")
+    }
+  })
+}
+
 test "nothing can be removed that an approved copy depends on" {
   with_server(() => {
     (_, tax, police) = (join_as_source(), join_with_copy("tax"), join_with_copy("police"))

@@ -72,7 +72,9 @@ pub type Change<R: Any> = pure fn(edit Tx, Code) -> R fails error.Error allowing
 // Makes a change to a field's copies or transfers. It fails, and so undoes the transaction, if that
 // has broken a rule of lineage. Transactions are serializable, so two can't break one between them.
 pub fn change<R: Owned>(edit tx: Tx, field: Code, make: Change<R>) -> R {
-  // The check passes on this field's rows, and they're read once the change has been made.
+  // The check passes on this field's source and rows, and they're read once the change has been
+  // made.
+  claim before source_of(_, _) { apply returned _ }
   claim before check_lineage(_, checked, source) {
     checked == field
       and (any source_of(_, of) returned found { of == field and found == source })
@@ -82,13 +84,15 @@ pub fn change<R: Owned>(edit tx: Tx, field: Code, make: Change<R>) -> R {
   claim apply.calls.size <= 1
   claim if succeeds { check_lineage returned _ }
 
-  source = source_of(edit tx, field)
+  check_exists(edit tx, field)
   made = apply(edit tx, field, make)
+  source = source_of(edit tx, field)
   check_lineage(edit tx, field, source)
   made
 }
 
 // These are functions so that claims can name them.
+fn check_exists(edit tx: Tx, field: Code) { _ = fields.find(edit tx, field) }
 fn apply<R: Owned>(edit tx: Tx, field: Code, make: Change<R>) -> R { make(edit tx, field) }
 fn source_of(edit tx: Tx, field: Code) -> Code { fields.find(edit tx, field).source }
 
