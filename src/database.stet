@@ -134,5 +134,18 @@ pub Migrations is db.Schema {
           primary key (proposal, agency))
         """,
     ),
+    // A handover may change no transfer, while a proposal would add one from the old source.
+    db.step(
+      "outdate_proposals_on_handover",
+      """
+        create function outdate_proposals_of_field() returns trigger language plpgsql as $$
+        begin
+          update proposal set status = 'outdated' where field = new.code and status = 'open';
+          return null;
+        end $$;
+        create trigger source_changed after update on field
+          for each row when (old.source <> new.source) execute function outdate_proposals_of_field()
+        """,
+    ),
   ]
 }

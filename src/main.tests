@@ -769,6 +769,20 @@ test "a change that's made without this server outdates a proposal too" {
   })
 }
 
+test "a new source outdates a proposal, even if no transfer read from the old one" {
+  with_server(() => {
+    (_, tax, _) = (join_as_source(), join_with_copy("tax"), join("registry"))
+    proposal = propose(tax, adding("business", "tax"))
+    for (source, status) in [("business", "open"), ("registry", "outdated")] {
+      with db.Pool = db.new_pool(), Db = test_db.of_scene() {
+        expect db.execute("update field set source = {source}") == 1
+      }
+
+      expect status_of(proposal) == status
+    }
+  })
+}
+
 // ## Previews
 
 // Each takes the path of a field or of a proposal.
