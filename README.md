@@ -72,6 +72,7 @@ coordinator for any. A list takes `limit` and `after`, which is the last page's 
 | `GET`, `POST /accounts` | coordinator | `name`, `role` (`steward` or `coordinator`), a steward's `agency` |
 | `POST`, `DELETE /accounts/:id/token` | coordinator | |
 | `POST /fields`, `DELETE /fields/:field` | the source | `code`, `name`, `source` |
+| `PUT /fields/:field/source` | coordinator | `agency` |
 | `PUT`, `DELETE /fields/:field/copies/:agency` | that agency | `target_minutes` |
 | `PUT`, `DELETE /fields/:field/copies/:agency/approval` | coordinator | |
 | `POST /fields/:field/transfers` | the receiver | `sender`, `receiver`, `schedule`, `duration_minutes` |
@@ -109,6 +110,10 @@ in a query has to be in the years 2000 to 2999 in UTC, even if it came from a fi
   the transfers that the copy is `overwritten_by`.
 - `GET /proposals` lists those that wait for the steward's agency, or every open one for a
   coordinator, each with its `field`. Applied ones stay in the field's list until it's removed.
+- A **handover**, `PUT /fields/:field/source`, makes `agency` the field's source, and the sender of
+  each transfer that read from the old one. It answers with the field. No arrival moves and applied
+  proposals stay as they were written, but open ones become `outdated`. It gets 409
+  `writes_to_source` while that agency holds a copy. Naming the present source changes nothing.
 
 A change that breaks a rule gets 409, with a `code`: `writes_to_source`, `untraced_copy`,
 `unapproved_sender`, `no_copy`, `still_copied`, `code_taken` or `over_quota`. A proposal's routes

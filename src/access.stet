@@ -212,7 +212,7 @@ pub type Fields {}
 
 Fields is tables.Shared {
   name = "field"
-  fixed = ["code", "source"]
+  fixed = ["code"]
 }
 
 pub Fields is row_ids.Table {
@@ -223,6 +223,10 @@ pub fn fields() -> sql.Rows<Fields> { Fields.rows().read_only() }
 
 pub fn fields_of(mandate: Mandate) -> sql.Writable<Fields, sql.Everyone> {
   Fields.rows().restrict_to("source = {mandate.agency}")
+}
+
+pub fn field_to_hand_over(_: Coordinator, field: Str) -> sql.Writable<Fields, sql.Everyone> {
+  Fields.rows().restrict_to("code = {field}")
 }
 
 pub type Copies {}
@@ -246,7 +250,7 @@ pub type Transfers {}
 
 Transfers is tables.Shared {
   name = "transfer"
-  fixed = ["field", "sender", "receiver"]
+  fixed = ["field", "receiver"]
 }
 
 pub Transfers is row_ids.Table {
@@ -260,6 +264,10 @@ pub fn transfers(field: Str) -> sql.Rows<Transfers> {
 
 pub fn transfers_to(mandate: Mandate, field: Str) -> sql.Writable<Transfers, sql.Everyone> {
   Transfers.rows().restrict_to("field = {field} and receiver = {mandate.agency}")
+}
+
+pub fn transfers_to_hand_over(_: Coordinator, field: Str) -> sql.Writable<Transfers, sql.Everyone> {
+  Transfers.rows().restrict_to("field = {field}")
 }
 
 pub type Proposals {}

@@ -7,15 +7,17 @@ import server/http { Created, SignedIn }
 import server/row
 import server/row_ids { Id }
 import server/verbs { Verbs }
-import ./access { Editor, Fields, Login }
+import ./access { Coordinator, Editor, Fields, Login }
 import ./agencies
 import ./inputs { Code, Name, Paging }
+import ./network
 
 pub fn add_routes(edit router: http.Router<Login>) {
   router.read("GET /fields", list_fields)
   router.query("GET /fields/:field", show_field)
   router.change("POST /fields", add_field)
   router.change("DELETE /fields/:field", remove_field)
+  router.change("PUT /fields/:field/source", hand_over)
 }
 
 const max_fields_per_source = 10_000
@@ -38,9 +40,7 @@ data NewField is Json { code: Code, name: Name, source: Code }
 fn add_field(editor: Editor, edit tx: Tx, new: NewField) -> Created<Field> {
   own = access.fields_of(editor.act_for(new.source))
   agencies.check_exists(edit tx, new.source)
-  if row.required(tx.one<Int>("select count(*) from {own}")) >= max_fields_per_source {
-    fail error.conflict("an agency may have {max_fields_per_source} fields", code: "over_quota")
-  }
+  check_has_room(edit tx, new.source)
 
   added = tx.execute_one<Field>("""
     insert into {own} (code, name, source) values ({new.code}, {new.name}, {new.source})
@@ -50,6 +50,13 @@ fn add_field(editor: Editor, edit tx: Tx, new: NewField) -> Created<Field> {
   Created(added else fail error.conflict("that field already has a source", code: "code_taken"))
 }
 
+fn check_has_room(edit tx: Tx, agency: Code) {
+  held = tx.one<Int>("select count(*) from {access.fields()} where source = {agency}")
+  if row.required(held) >= max_fields_per_source {
+    fail error.conflict("an agency may have {max_fields_per_source} fields", code: "over_quota")
+  }
+}
+
 fn remove_field(editor: Editor, edit tx: Tx, field: Code) {
   own = access.fields_of(editor.act_for(find(edit tx, field).source))
   if tx.one<Text>("select agency from {access.copies(field)} limit 1") is not none {
@@ -57,4 +64,32 @@ fn remove_field(editor: Editor, edit tx: Tx, field: Code) {
   }
 
   tx.must_change("delete from {own} where code = {field}")
+}
+
+data NewSource is Json { agency: Code }
+
+fn hand_over(coordinator: Coordinator, edit tx: Tx, field: Code, new: NewSource) -> Field {
+  before = find(edit tx, field)
+  if new.agency == before.source { return before }
+
+  agencies.check_exists(edit tx, new.agency)
+
+  // Its copy's transfers would write over the source, and dropping them would move arrivals.
+  if tx.one<Text>("select agency from {access.copies(field)} where agency = {new.agency}")
+      is not none {
+    fail error.conflict("that agency's copy has to be removed first", code: "writes_to_source")
+  }
+
+  check_has_room(edit tx, new.agency)
+  network.change(edit tx, field, (same, changing) => {
+    same.execute("""
+      update {access.transfers_to_hand_over(coordinator, changing)}
+      set sender = {new.agency} where sender = {before.source}
+      """)
+
+    row.required(same.execute_one<Field>("""
+      update {access.field_to_hand_over(coordinator, changing)}
+      set source = {new.agency} where code = {field} returning *
+      """))
+  })
 }

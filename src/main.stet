@@ -24,10 +24,16 @@ import ./previews
 import ./proposals
 import ./transfers
 
-// A field's copies and transfers are only written by way of the function that checks its lineage.
+// A field's source, copies and transfers only change by way of the function that checks its
+// lineage.
 claim before access.copies_of(_, field) inside network.change { is_being_changed(field) }
 claim before access.copies_to_approve(_, field) inside network.change { is_being_changed(field) }
 claim before access.transfers_to(_, field) inside network.change { is_being_changed(field) }
+claim before access.field_to_hand_over(_, field) inside network.change { is_being_changed(field) }
+
+claim before access.transfers_to_hand_over(_, field) inside network.change {
+  is_being_changed(field)
+}
 
 spec fn is_being_changed(field: Str) -> Bool {
   network.check_exists(field: field) returned _

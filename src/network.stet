@@ -69,8 +69,9 @@ fn position(positions: Map<Text, Size>, agency: Str) -> Size {
 // It's given the transaction, and the one field whose rows it may write.
 pub type Change<R: Any> = pure fn(edit Tx, Code) -> R fails error.Error allowing marks.InTx
 
-// Makes a change to a field's copies or transfers. It fails, and so undoes the transaction, if that
-// has broken a rule of lineage. Transactions are serializable, so two can't break one between them.
+// Makes a change to a field's source, copies or transfers. It fails, and so undoes the transaction,
+// if that has broken a rule of lineage. Transactions are serializable, so two can't break one
+// between them.
 pub fn change<R: Owned>(edit tx: Tx, field: Code, make: Change<R>) -> R {
   // The check passes on this field's source and rows, and they're read once the change has been
   // made.
