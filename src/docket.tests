@@ -49,13 +49,13 @@ data Proposed {
   status: Text = "open",
 }
 
-pub data Docket { register: Register, proposals: List<Proposed> = [], tokens: [Int; 4] = [0; 4] }
+pub data Docket { register: Register, proposals: List<Proposed> = [], tokens: [Int; 5] = [0; 5] }
 
 fn stand_in(caller: Caller, owner: Agency) -> Agency? {
   match caller {
     :coordinator => none
     :steward => owner
-    :stranger => Agency.all[(Int(owner) + 1) % 4]
+    :stranger => Agency.all[(Int(owner) + 1) % Agency.all.size]
   }
 }
 
@@ -101,6 +101,7 @@ fn Docket.name(self, entry: Entry) -> Named {
     :add(nth, receiver, timing) => {
       var senders: List<Text> = ["business"]
       if @register.fields.get(:address) is some(field) {
+        senders[0] = field.source
         senders.extend(field.copies.map(held => "{held.agency}"))
       }
 

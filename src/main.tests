@@ -1319,7 +1319,12 @@ fn Trial.after(steps: [Step]) -> Trial {
   var trial = Trial { stewards: Agency.all.map(agency => join(agency.name)), expected: Register {} }
   for step in first_steps + steps {
     request = trial.expected.request(step)
-    reply = trial.send(request)
+    reply = if step.change is :hand_over(_) {
+      without_moving_arrivals(step.field.name, () => trial.send(request))
+    } else {
+      trial.send(request)
+    }
+
     expect trial.expected.agrees(request, reply)
     expect saved_rows() == trial.expected.rows()
     expect_lineage_holds()
@@ -1330,6 +1335,23 @@ fn Trial.after(steps: [Step]) -> Trial {
 
 fn Trial.send(self, request: Request) -> Reply {
   request.send(if request.agency() is some(agency) { @stewards[Int(agency)] } else { admin() })
+}
+
+// Rule 14, asked of the replies without the model.
+fn without_moving_arrivals(field: Str, handover: fn() -> Reply) -> Reply {
+  path = "/fields/{field}"
+  before = [forecast_under(path), findings_under(path)]
+  reply = handover()
+  for at, after in [forecast_under(path), findings_under(path)] {
+    was = before[at]
+    if reply.status() == 200 {
+      expect after.body == was.body.replace(was.json_at("source"), reply.json_at("source"))
+    } else {
+      expect after.body == was.body
+    }
+  }
+
+  reply
 }
 
 fn saved_rows() -> List<Text> {
@@ -1375,6 +1397,14 @@ test "every valid change is accepted and saved, and no other is" (steps: [Step; 
   })
 }
 
+test "a drawn field is handed to each agency that has no copy, and no arrival moves" (
+  steps: [Step; 10],
+) {
+  set_time_limit(120s)
+  handovers = Agency.all.reversed().map(agency => Step { change: :hand_over(agency) })
+  with_server(() => _ = Trial.after(copy steps[..] + handovers))
+}
+
 // Makes the changes at once. The answers and the rows have to be those of some order of them.
 fn race(trial: Trial, steps: [Step]) {
   requests = steps.map(step => trial.expected.request(step))
@@ -1408,6 +1438,10 @@ const rivals: List<Step> = [
   Step { change: :add_transfer(:police, :roads, :quick) },
   Step { change: :remove_field, field: :debt },
   Step { change: :put_copy(:roads, :a_day), field: :debt },
+  Step { change: :hand_over(:roads), field: :debt },
+  Step { change: :remove_field, field: :debt, caller: :steward },
+  Step { change: :hand_over(:registry) },
+  Step { change: :add_transfer(:business, :roads, :quick) },
 ]
 
 // Tax fills the police twice, and roads once. Nobody copies "debt".
@@ -1423,6 +1457,17 @@ test "any two rival changes at once end as if one came first" {
   first = each(0..rivals.size)
   second = each(first..rivals.size)
   with_server(() => race(Trial.after(before_rivals), [rivals[first], rivals[second]]))
+}
+
+test "two handovers and a transfer from the old source at once end as some order of them does" {
+  first = each(0..3)
+  together: [register.Change; 3] = [
+    :hand_over(:roads),
+    :hand_over(:registry),
+    :add_transfer(:tax, :police, :slow),
+  ]
+  steps = List.filled_by(3, at => Step { change: together[(first + at) % 3], field: :debt })
+  with_server(() => race(Trial.after([]), steps))
 }
 
 test "three drawn changes at once end as some order of them does" (
@@ -1536,6 +1581,8 @@ const rival_moves: List<Move> = [
   :propose(:tax, :reschedule(2, :quick), none),
   :direct(Step { change: :remove_transfer(2) }),
   :direct(Step { change: :put_copy(:tax, :a_month) }),
+  :direct(Step { change: :hand_over(:registry) }),
+  :propose(:tax, :add(0, :roads, :slow), none),
 ]
 
 test "any two rival moves at once end as if one came first" {

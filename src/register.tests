@@ -9,7 +9,7 @@ import ./copies { FieldCopy }
 import ./network { Network }
 import ./transfers { Transfer }
 
-pub type Agency = business | police | roads | tax
+pub type Agency = business | police | roads | tax | registry
 pub type FieldName = address | debt
 
 // A steward is of the agency that the change is about, and a stranger is of another.
@@ -39,6 +39,7 @@ pub type Change =
   | reschedule(Nth, Timing)
   | add_field(Agency)
   | remove_field
+  | hand_over(Agency)
 
 pub data Step { change: Change, field: FieldName = :address, caller: Caller = :coordinator }
 
@@ -62,7 +63,8 @@ pub fn Register.request(self, step: Step) -> Request {
       | :withdraw(agency)
       | :put_copy(agency, _)
       | :remove_copy(agency)
-      | :add_field(agency) => (agency, no_id)
+      | :add_field(agency)
+      | :hand_over(agency) => (agency, no_id)
     :remove_field => (agency_named(field?.source else "business"), no_id)
     :remove_transfer(nth) | :reschedule(nth, _) => if field is some(found)
         and not found.transfers.is_empty() {
@@ -81,7 +83,7 @@ pub fn Request.agency(self) -> Agency? {
   match @step.caller {
     :coordinator => none
     :steward => @owner
-    :stranger => Agency.all[(Int(@owner) + 1) % 4]
+    :stranger => Agency.all[(Int(@owner) + 1) % Agency.all.size]
   }
 }
 
@@ -112,6 +114,7 @@ pub fn Request.send(self, client: TestClient) -> Reply {
         .finish(),
     )
     :remove_field => client.delete(field)
+    :hand_over(_) => client.put("{field}/source", json.object().put("agency", owner).finish())
   }
 }
 
@@ -132,7 +135,9 @@ pub fn Register.agrees(edit self, request: Request, reply: Reply) -> Bool {
 
 fn Register.answer(edit self, request: Request, new_id: Int) -> Answer {
   Step { change, field: name, caller } = request.step
-  if change is :approve(_) | :withdraw(_) and caller is not :coordinator { return (403, "") }
+  if change is :approve(_) | :withdraw(_) | :hand_over(_) and caller is not :coordinator {
+    return (403, "")
+  }
 
   // Some changes only say whose they are by way of a row, which has to be there.
   var owner = request.owner
@@ -212,6 +217,15 @@ pub fn make(edit field: Network, request: Request, new_id: Int) -> Answer {
       return (200, "")
     }
     :remove_transfer(_) => field.transfers.retain(transfer => transfer.id != request.id)
+    :hand_over(_) => {
+      if place is not none { return (409, "writes_to_source") }
+      for edit transfer in field.transfers {
+        if transfer.sender == field.source { transfer.sender = owner }
+      }
+
+      field.source = owner
+      return (200, "")
+    }
     :add_field(_) | :remove_field => panic("those aren't changes within a field")
   }
 
