@@ -75,15 +75,25 @@ fn Login.current_account(self, edit tx: Tx) -> Account {
   found else fail error.new(401, "that token has been revoked or replaced")
 }
 
-pub check Coordinator {}
+// Without this lock, one of these accounts' tokens could be said to be revoked before the
+// transaction commits. If it already has been, the lock has the transaction start again. It isn't a
+// shared lock, since a stream of those could keep a revocation waiting.
+fn hold_tokens(edit tx: Tx, relied_on: [Int]) {
+  _ = tx.all<Int>(
+    "select id from {Accounts.rows()} where id = any({relied_on}) order by id for no key update"
+  )
+}
+
+pub check Coordinator { account: Int }
 
 pub Coordinator is verbs.Caller<Login> {
   checks = ["account"]
   fn admit(take by: Staff<Login>, _given: (), edit tx: Tx) -> Coordinator {
-    _ = by.id.current_account(edit tx)
-    Coordinator {}
+    Coordinator { account: by.id.current_account(edit tx).id }
   }
 }
+
+pub fn Coordinator.hold_token(self, edit tx: Tx) { hold_tokens(edit tx, [@account]) }
 
 // A coordinator who may replace or revoke the token of the account in the path.
 pub check TokenKeeper { account: Int }
@@ -309,15 +319,7 @@ data Given is Row { agency: Text, account: Int }
 
 pub fn Editor.find_agreement(self, edit tx: Tx, proposal: Int) -> Agreement {
   given = tx.all<Given>("select * from {standing_consents()} where proposal = {proposal}")
-
-  // Without this lock, one of these accounts' tokens could be said to be revoked before this
-  // commits. If it already has been, the lock has the transaction start again. It isn't a shared
-  // lock, since a stream of those could keep a revocation waiting.
-  relied_on = given.map(consent => consent.account) + [@login.account]
-  _ = tx.all<Int>(
-    "select id from {Accounts.rows()} where id = any({relied_on}) order by id for no key update"
-  )
-
+  hold_tokens(edit tx, given.map(consent => consent.account) + [@login.account])
   Agreement { agencies: given.map(consent => consent.agency) }
 }
 

@@ -1,8 +1,8 @@
 #!/usr/bin/env python3
-"""Ends a consent or a token while a proposal is being applied. Nothing may change once that's answered.
+"""Ends a consent or a token during an apply or a handover. Nothing may change once that's answered.
 
-A lock on the transfers holds the proposal up after it has read its consents. A scene can't do that,
-since it can't keep a transaction open while it waits.
+A lock on the transfers holds the write up after it has read its token and any consents. A scene can't
+do that, since it can't keep a transaction open while it waits.
 """
 import os
 import subprocess
@@ -26,33 +26,46 @@ def wait_until_blocked(requests):
     raise SystemExit("the requests neither ended nor waited")
 
 
-def race(accounts, duration, end):
-    signer, author = [call("POST", f"/accounts/{id}/token", status=201)["token"] for id in accounts]
-    entry = {"id": 1, "schedule": ["mon 12:00"], "duration_minutes": duration}
-    proposal = call("POST", f"{FIELD}/proposals", {"title": "Slower", "reschedule": [entry]}, 201, token=author)
-    path = f"{FIELD}/proposals/{proposal['id']}"
-    call("PUT", f"{path}/consents/tax", status=204, token=signer)
-
+def race(write, end):
     def end_and_look():
-        end(path)
+        end()
         return call("GET", f"{FIELD}/transfers")
 
     with ThreadPoolExecutor() as pool:
         with subprocess.Popen(PSQL, stdin=subprocess.PIPE, stdout=subprocess.PIPE, text=True) as lock:
             print("begin; select id from transfer for update;", file=lock.stdin, flush=True)
             assert lock.stdout.readline() == "1\n"
-            applying = pool.submit(call, "POST", f"{path}/apply", status=None, token=author)
-            wait_until_blocked([applying])
-            assert not applying.done()
+            writing = pool.submit(write)
+            wait_until_blocked([writing])
+            assert not writing.done()
             ending = pool.submit(end_and_look)
-            wait_until_blocked([applying, ending])
+            wait_until_blocked([writing, ending])
 
     assert call("GET", f"{FIELD}/transfers") == ending.result()
-    return applying.result()
+    return writing.result()
+
+
+def race_proposal(accounts, duration, end):
+    signer, author = [call("POST", f"/accounts/{id}/token", status=201)["token"] for id in accounts]
+    entry = {"id": 1, "schedule": ["mon 12:00"], "duration_minutes": duration}
+    proposal = call("POST", f"{FIELD}/proposals", {"title": "Slower", "reschedule": [entry]}, 201, token=author)
+    path = f"{FIELD}/proposals/{proposal['id']}"
+    call("PUT", f"{path}/consents/tax", status=204, token=signer)
+    return race(lambda: call("POST", f"{path}/apply", status=None, token=author), lambda: end(path))
+
+
+def race_handover(agency, method, status):
+    account = call("POST", "/accounts", {"name": "Jaan", "role": "coordinator"}, 201)
+    path = f"/accounts/{account['id']}/token"
+    token = call("POST", path, status=201)["token"]
+    return race(
+        lambda: call("PUT", f"{FIELD}/source", {"agency": agency}, token=token),
+        lambda: call(method, path, status=status),
+    )
 
 
 def check():
-    for code in ["business", "tax"]:
+    for code in ["business", "tax", "registry"]:
         call("POST", "/agencies", {"code": code, "name": code}, 201)
     call("POST", "/fields", {"code": "address", "name": "Address", "source": "business"}, 201)
     call("PUT", f"{FIELD}/copies/tax", {"target_minutes": 60})
@@ -64,11 +77,15 @@ def check():
     # The end of a token waits for the proposal, and a withdrawal stops it.
     for id in accounts:
         for method, status in [("DELETE", 204), ("POST", 201)]:
-            applied = race(accounts, id + status, lambda _: call(method, f"/accounts/{id}/token", status=status))
+            applied = race_proposal(accounts, id + status, lambda _: call(method, f"/accounts/{id}/token", status=status))
             assert applied["status"] == "applied"
 
-    withdrawn = race(accounts, 5, lambda path: call("DELETE", f"{path}/consents/tax", status=204))
+    withdrawn = race_proposal(accounts, 5, lambda path: call("DELETE", f"{path}/consents/tax", status=204))
     assert withdrawn["code"] == "not_agreed"
+
+    # The end of a token waits for a handover too.
+    for agency, method, status in [("registry", "DELETE", 204), ("business", "POST", 201)]:
+        assert race_handover(agency, method, status)["source"] == agency
 
 
 run(check)
