@@ -1266,6 +1266,35 @@ test "a late retry of a handover doesn't undo a newer one" {
   })
 }
 
+test "a handover is saved whole or not at all, whatever fails" {
+  set_time_limit(120s)
+  with_server(() => {
+    _ = (propose_earlier(add_late_health().health), add_agency("registry"))
+    (before, retrying) = (everything_saved(), with_key(admin(), "A"))
+    reply = simulate(() => hand_over(retrying))
+    left = everything_saved()
+
+    start([])
+    expect hand_over(retrying).status() == 200
+    expect saved_rows() == before.0.map(row => row.replace("business", "registry"))
+    expect left == everything_saved() or (left == before and reply.end is not :status(200))
+  })
+}
+
+test "a handover that's only refused once it has written is undone" {
+  with_server(() => {
+    health = add_late_health().health
+    with db.Pool = db.new_pool(), Db = test_db.of_scene() {
+      expect db.execute("insert into field_copy values ('address', 'police', 60, true)") == 1
+    }
+
+    expect propose(health, adding("business", "police")).status() == 201
+    _ = add_agency("registry")
+    saved = everything_saved()
+    expect is_conflict(hand_over(admin()), "untraced_copy") and everything_saved() == saved
+  })
+}
+
 test "a field counts toward its new source's quota, even if others come at once" {
   first = each(0..3)
   with_server(() => {

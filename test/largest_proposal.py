@@ -1,5 +1,5 @@
 #!/usr/bin/env python3
-"""Takes a field to every quota by one proposal in the built server, and lists a page of such."""
+"""Takes a field to every quota by one proposal in the built server, lists a page of such, and hands it over."""
 import json
 import os
 import subprocess
@@ -11,6 +11,7 @@ COPIES, TRANSFERS, WEEKLY_RUNS, ENTRIES = 1000, 2000, 25_000, 50
 LARGEST_BODY, PAGE, PER_AUTHOR = 655_360, 100, 20
 WEEK = 7 * 24 * 60
 FIELD = "/fields/address"
+PSQL = ["psql", "-Xq", os.environ["DATABASE_URL"], "-c"]
 VIEWS = ["forecast?corrected_at=2027-01-03T21:59:00Z", "findings?from=2999-12-31T00:00:00Z"]
 
 # The copies make one chain, and the other transfers send old values back up it. largest.py builds
@@ -51,8 +52,17 @@ def proposal(weekly_runs=WEEKLY_RUNS, reschedules=1):
     return {"title": "Loops", "add": add, "reschedule": reschedule}
 
 
+def hand_over(agency):
+    source = call("GET", FIELD)["source"]
+    before = json.dumps([call("GET", f"{FIELD}/{view}") for view in VIEWS])
+    timed("PUT", f"{FIELD}/source", {"agency": agency}, key=agency)
+    after = json.dumps([call("GET", f"{FIELD}/{view}") for view in VIEWS])
+    assert after == before.replace(f'"{source}"', f'"{agency}"')
+    assert call("GET", "/proposals")["items"] == []
+
+
 def check():
-    subprocess.run(["psql", "-Xq", os.environ["DATABASE_URL"], "-c", FILL], check=True)
+    subprocess.run(PSQL + [FILL], check=True)
     for too_much in [proposal(weekly_runs=WEEKLY_RUNS + 1), proposal(reschedules=0)]:
         assert call("POST", f"{FIELD}/proposals", too_much, 409)["code"] == "over_quota"
 
@@ -85,6 +95,12 @@ def check():
     slower = {"title": "Slower", "reschedule": [{"id": 1, **timing(1)}]}
     last = call("POST", f"{FIELD}/proposals", slower, 201)
     timed("GET", f"{FIELD}/proposals/{last['id']}/impact")
+    call("POST", "/agencies", {"code": "registry", "name": "Registry"}, 201)
+    hand_over("registry")
+
+    # The largest handover has every transfer to change.
+    subprocess.run(PSQL + ["update transfer set sender = 'registry'"], check=True)
+    hand_over("a0")
 
 
 run(check)
