@@ -153,7 +153,8 @@ Each consent that those tokens gave lapses, so open proposals need them again.
 
 ## Limits
 
-- An agency may be the source of 10,000 fields. A run may take 4 weeks, and a target may be 52.
+- An agency may be the source of 10,000 fields, counting those that were handed over to it.
+- A run may take 4 weeks, and a target may be 52.
 - A field may have 1,000 copies, 2,000 transfers and 25,000 runs a week, and its findings then take
   a few seconds and 100 to 150 MB.
 - Agencies share a field's quotas, and a copy counts before it's approved. So one steward can use
@@ -181,8 +182,9 @@ Proved, for every input:
   69 weeks, none can land there later. That it follows the runs until then is only tested.
 - The lineage check passes exactly when no transfer writes to the source, each reads from the source
   or an approved copy, and every approved copy has a chain of transfers from the source.
-- Every change to a field's copies or transfers is followed by that check, on the same field. That
-  the check reads the right rows, and that a change which fails it is undone, is only tested.
+- Every handover, and every change to a field's copies or transfers, is followed by that check, on
+  the same field and with its source as read after the change. That the check reads the right rows,
+  and that a change which fails it is undone, is only tested.
 - A steward who asks to act for another agency is refused. Knowing who the caller is, and keeping a
   change to that agency's rows, is only tested.
 - A proposal's previews are of a field that has its added transfers, lacks its removed ones, has the
@@ -208,7 +210,8 @@ Only tested:
 - That each route asks for the right agency or role. Every route is tried as another agency's
   steward.
 - That a token which is revoked or replaced saves nothing more. Every route that writes is tried
-  with a request whose body was still on its way. NOTES.md has a case that this leaves out.
+  with a request whose body was still on its way. A write that's held up by a lock is a known fault
+  (rule 8 in NOTES.md), except for an apply or a handover, which a script tries.
 - That such a token never signs in again. Every token is tried after each of a generated sequence of
   replacements, revocations and changes of `ADMIN_TOKEN`.
 - That a repeat with its key changes nothing. Every route that writes is repeated after each later
@@ -221,6 +224,10 @@ Only tested:
   lock, and then withdraws the consent or ends a token.
 - That each kind of change outdates a field's proposals, and that a write which changes nothing
   doesn't. Triggers do that, so it covers a write made directly in SQL too.
+- That a handover moves no arrival. Forecasts and findings are compared before and after, for
+  generated fields and for the largest.
+- That a handover takes effect whole, or changes nothing. It's tried with each refusal, under
+  simulated faults, and at once with rival changes and proposals.
 
 The database also refuses a stored token for account 1, and any copy or transfer that would write
 over a source. But a write made directly in SQL could leave an approved copy untraced. That runs are
