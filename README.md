@@ -161,6 +161,7 @@ Each consent that those tokens gave lapses, so open proposals need them again.
   them up, until a coordinator removes a transfer.
 - An account may have 20 unapplied proposals on a field. A proposal's body may be 640 KiB, which has
   room for all of a field's runs. A page of 100 such proposals holds up one core for about a second.
+- A forecast, findings or an impact that takes over 30 seconds gets 504.
 - There's no rate limit. A caller who asks for a full field's findings dozens of times at once can
   use 2 GB and make other requests time out, until a coordinator revokes their token.
 

@@ -51,8 +51,9 @@ fn add_routes(edit router: http.Router<Login>) {
   consents.add_routes(edit router)
   applying.add_routes(edit router)
 
-  // Following a large field can take seconds, so these give way to other requests.
-  router.with(http.Options { slow: :cut }, group => {
+  // Following a large field can take seconds, so these give way to other requests. They have a time
+  // limit, since with `slow` one whose work ends just at the CPU limit can get a 500.
+  router.with(http.Options { time_limit: 30s }, group => {
     forecasts.add_routes(edit group)
     findings.add_routes(edit group)
     previews.add_routes(edit group)
