@@ -168,34 +168,39 @@ Each consent that those tokens gave lapses, so open proposals need them again.
 ## What's proved, and what's tested
 
 Each proof covers one step. The code that hands one step's answer to the next is only tested, so a
-whole forecast isn't proved.
+whole forecast or preview isn't proved. Nor is the SQL: that it reads and writes the right rows is
+only tested.
 
-Proved, for every input:
+Proved of forecasts and findings, for every input:
 - Each run that's followed lands exactly once, in its transfer's receiver, and delivers what the
   sender held in the minute before it began. A copy holds what landed last. When the runs begin and
   land is only tested.
-- Given what lands in a copy in the weeks that are followed, its first arrival and its worst delay
-  are exact to the minute. It meets its target exactly when no correction is late in those weeks,
-  and it isn't in doubt after them (see NOTES.md).
-- Given the same, every transfer that lands an old value after a newer one is found, and no other.
-  Its `old_value` is its first such run, and `runs` counts them all.
-- Once the server finds that no old value is left in a field, or none upstream of a copy after the
-  69 weeks, none can land there later. That it follows the runs until then is only tested.
+- Given what lands in a copy in the weeks that are followed:
+  - Its first arrival and its worst delay are exact to the minute.
+  - It meets its target exactly when no correction is late in those weeks, and it isn't in doubt
+    after them (see NOTES.md). Deciding which copies are in doubt is only tested.
+  - Every transfer that lands an old value after a newer one is found, and no other. Its `old_value`
+    is its first such run, and `runs` counts them all.
+- Once the server finds no old value left in a copy or upstream of it, none can land there later.
+  That it follows the runs for long enough is only tested.
+
+Proved of changes:
 - The lineage check passes exactly when no transfer writes to the source, each reads from the source
   or an approved copy, and every approved copy has a chain of transfers from the source.
-- Every handover, and every change to a field's copies or transfers, is followed by that check, on
-  the same field and with its source as read after the change. That the check reads the right rows,
-  and that a change which fails it is undone, is only tested.
-- A steward who asks to act for another agency is refused. Knowing who the caller is, and keeping a
-  change to that agency's rows, is only tested.
-- A proposal's previews are of a field that has its added transfers, lacks its removed ones, has the
-  new times for its rescheduled ones, and has every other as it was. That the right proposal and
-  field are read for them is only tested.
-- The agencies that a proposal needs are exactly the receivers of the transfers that it names, and
-  the field that it previews has every other agency's transfers as they were.
-- Applying only goes on to write if the proposal was found open, and only writes as an agency that's
-  among the consents found for that proposal. Finding which consents stand is only tested.
-- A steward who asks to act as another proposal's author is refused.
+- Every handover, and every change to a field's copies or transfers, is followed by that check on the
+  same field, against the source that it then has. That a change which fails it is undone is only
+  tested.
+- The permission checks let a steward act only for their own agency, and apply or delete only their
+  own proposals. Knowing who the caller is, and that each route makes the right check, is only tested.
+
+Proved of proposals:
+- Working out a proposal's result adds, removes and reschedules the transfers that it names, and
+  keeps every other as it was. That the previews follow each of those transfers once, and that
+  applying saves the same ones, is only tested.
+- Working out who must consent gives exactly the receivers of the transfers that it names, and the
+  result changes no other agency's transfers. Keeping `waiting_for` up to date is only tested.
+- Applying changes transfers only if the proposal was found open, and only on behalf of agencies
+  whose consent to it was found. Finding which consents stand is only tested.
 
 Only tested:
 - Turning schedules into runs. It's compared with a calendar of the tests' own, at every change of
@@ -210,9 +215,10 @@ Only tested:
   are made at once have to end as some order of them does. Each quota is tried at its limit.
 - That each route asks for the right agency or role. Every route is tried as another agency's
   steward.
-- That a token which is revoked or replaced saves nothing more. Every route that writes is tried
-  with a request whose body was still on its way. A write that's held up by a lock is a known fault
-  (rule 8 in NOTES.md), except for an apply or a handover, which a script tries.
+- That a write is refused if its token ends while its body is still on its way. Every route that
+  writes is tried. But one that the server has already begun can be saved just after its token is
+  revoked or replaced, even on an idle server. That's a known fault (rule 8 in NOTES.md). A script
+  checks that an apply and a handover don't have it.
 - That such a token never signs in again. Every token is tried after each of a generated sequence of
   replacements, revocations and changes of `ADMIN_TOKEN`.
 - That a repeat with its key changes nothing. Every route that writes is repeated after each later
