@@ -9,7 +9,7 @@ import time
 TOKEN = secrets.token_hex(16)
 
 
-def call(method, path, body=None, status=200, key=None, token=TOKEN):
+def send(method, path, body=None, key=None, token=TOKEN):
     connection = http.client.HTTPConnection("127.0.0.1", int(os.environ["PORT"]), timeout=120)
     headers = {"authorization": f"Bearer {token}", "content-type": "application/json"}
     if key is not None:
@@ -18,7 +18,12 @@ def call(method, path, body=None, status=200, key=None, token=TOKEN):
     reply = connection.getresponse()
     text = reply.read()
     connection.close()
-    assert status in (reply.status, None), (method, path, reply.status, text[:300])
+    return reply.status, text
+
+
+def call(method, path, body=None, status=200, key=None, token=TOKEN):
+    answered, text = send(method, path, body, key, token)
+    assert status in (answered, None), (method, path, answered, text[:300])
     return json.loads(text) if text else None
 
 

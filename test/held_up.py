@@ -1,5 +1,5 @@
 #!/usr/bin/env python3
-"""Ends a consent or a token during an apply or a handover. Nothing may change once that's answered.
+"""Ends a consent or a token during a write. Nothing may change once that's answered.
 
 A lock on the transfers holds the write up after it has read its token and any consents. A scene can't
 do that, since it can't keep a transaction open while it waits.
@@ -86,6 +86,13 @@ def check():
     # The end of a token waits for a handover too.
     for agency, method, status in [("registry", "DELETE", 204), ("business", "POST", 201)]:
         assert race_handover(agency, method, status)["source"] == agency
+
+    # And for a steward's own change.
+    for method, status, duration in [("DELETE", 204, 99), ("POST", 201, 98)]:
+        path = f"/accounts/{accounts[0]}/token"
+        token = call("POST", path, status=201)["token"]
+        timing = {"schedule": ["mon 12:00"], "duration_minutes": duration}
+        race(lambda: call("PUT", f"{FIELD}/transfers/1", timing, token=token), lambda: call(method, path, status=status))
 
 
 run(check)
