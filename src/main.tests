@@ -1785,6 +1785,79 @@ test "no route saves a request that was under way when its token was revoked or 
   })
 }
 
+// Holds up each write that has a key, once its token has been checked, and any to account 2.
+fn hold_up_writes(time: Duration) {
+  with db.Pool = db.new_pool(), Db = test_db.of_scene() {
+    db.transaction_no_retry(tx => {
+      _ = tx.execute_and_count("lock table acted_once in share mode")
+      _ = tx.all<Int>("select id from account where id = 2 for no key update")
+      wait(time)
+    })
+  }
+}
+
+// Calls `meanwhile` while the write is held up.
+fn while_held_up<R: Copy + Owned>(
+  write: concurrent fn() -> Reply,
+  meanwhile: concurrent fn() -> R,
+) -> (Reply, R) {
+  (_, reply, result) = tasks.all(
+    () => hold_up_writes(1s),
+    () => {
+      wait(200ms)
+      write()
+    },
+    () => {
+      wait(400ms)
+      meanwhile()
+    },
+  )
+
+  (reply, result)
+}
+
+test "no route's write is saved after the end of its token is answered, even if it's held up" {
+  set_time_limit(120s)
+  ending = each("DELETE", "POST")
+  with_server(() => {
+    _ = join("tax")
+    expect_a_write_for_each_route()
+
+    for write in writes {
+      id = add_account("Mari", write.steward_of)
+      mari = with_key(with_new_token("Mari", id), "A")
+      (reply, saved) = while_held_up(
+        () => mari.call(write.method, write.path, write.body),
+        () => {
+          expect admin().call(ending, "/accounts/{id}/token", "").status() < 300
+          everything_saved()
+        },
+      )
+
+      expect everything_saved() == saved
+      if reply.status() >= 300 {
+        expect reply.status() == 401
+        expect with_new_token("Mari", id).call(write.method, write.path, write.body).status() < 300
+      }
+    }
+  })
+}
+
+test "of two coordinators who revoke each other's tokens at once, one gets 401 and revokes nothing" {
+  first = each(0, 1)
+  with_server(() => {
+    ids = [add_account("Mari", none), add_account("Jaan", none)]
+    both = [ids[first], ids[1 - first]].map(id => (id, with_new_token("{id}", id)))
+    statuses =
+      tasks.map_index(2, i => { both[i].1.delete("/accounts/{both[1 - i].0}/token").status() })
+
+    expect statuses.sorted() == [204, 401]
+    for i, status in statuses {
+      expect both[i].1.get("/agencies").status() == if status == 204 { 200 } else { 401 }
+    }
+  })
+}
+
 // ## Retries
 
 fn with_key(client: TestClient, key: Str) -> TestClient {
