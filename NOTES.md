@@ -17,11 +17,8 @@
    weeks that are followed. A copy where that could happen later is reported as missing its target.
 7. A steward changes only their own agency's entries, unless they apply a proposal that the others
    have consented to. They can't approve a copy.
-8. No change takes effect after its token is revoked or replaced, even if it was already under way.
-   **Known fault, which a later ticket will mend:** a write that has checked its token, and is then
-   held up by a lock, can be saved just after the revocation or replacement is answered. Those should
-   wait for it, even if one account's writes then take turns. So far they only wait for a handover,
-   and for a proposal that's being applied.
+8. Once a token's revocation or replacement is answered, nothing sent with that token changes
+   anything. A write that's under way is saved before that answer, or else gets 401.
 9. Once an account's token is said to be revoked or replaced, no earlier token of that account signs
    in again.
 10. Only the present `ADMIN_TOKEN` signs in to account 1.
@@ -69,6 +66,8 @@
 - A transfer that lands an old value after the correction has arrived is reported even if another
   had already undone the correction.
 - Agencies and accounts are never removed.
+- A revocation or a replacement waits for the writes that have already checked that token, and for a
+  proposal that's being applied by its consent.
 - A revocation that's repeated with its key gets its first 204, and doesn't end a token that has been
   handed out since.
 - Any other change to a field's copies, targets, approvals or transfers makes its open proposals

@@ -215,10 +215,9 @@ Only tested:
   are made at once have to end as some order of them does. Each quota is tried at its limit.
 - That each route asks for the right agency or role. Every route is tried as another agency's
   steward.
-- That a write is refused if its token ends while its body is still on its way. Every route that
-  writes is tried. But one that the server has already begun can be saved just after its token is
-  revoked or replaced, even on an idle server. That's a known fault (rule 8 in NOTES.md). A script
-  checks that an apply and a handover don't have it.
+- That nothing sent with a token changes anything once its revocation or replacement is answered.
+  Every route that writes is tried with its body still on its way, and held up by a lock. A script
+  also races a write against the end of its token, 1,000 times.
 - That such a token never signs in again. Every token is tried after each of a generated sequence of
   replacements, revocations and changes of `ADMIN_TOKEN`.
 - That a repeat with its key changes nothing. Every route that writes is repeated after each later

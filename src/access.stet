@@ -10,6 +10,7 @@ import server/auth
 import server/config
 import server/db { Tx }
 import server/http { SignedIn, Staff }
+import server/row
 import server/row_ids
 import server/tables
 import server/verbs
@@ -64,36 +65,48 @@ pub fn sign_in(request: http.SignInRequest, admin_token: keys.Key) -> auth.SignI
   }, account_id)
 }
 
-// A token can end between a request's sign-in and its change, so the change's transaction looks
-// again.
-fn Login.current_account(self, edit tx: Tx) -> Account {
-  found = match @token_hash {
-    some(hash) => tx.one<Account>("select * from {Accounts.rows()} where token_hash = {hash}")
-    none => tx.find<Account>(Accounts.rows(), @account)
-  }
+data Seen is Row { account: Account, is_read_only: Bool }
 
-  found else fail error.new(401, "that token has been revoked or replaced")
+// A token can end between a request's sign-in and its change, so the change's transaction looks
+// again, and holds the token until it commits. A snapshot can't save or lock anything.
+fn Login.current_account(self, edit tx: Tx) -> Account {
+  hash = @token_hash else return row.required(tx.find<Account>(Accounts.rows(), @account))
+  seen = tx.one<Seen>("""
+    select *, current_setting('transaction_read_only') = 'on' as is_read_only
+    from {Accounts.rows()} where token_hash = {hash}
+    """)
+    else fail error.new(401, "that token has been revoked or replaced")
+
+  if not seen.is_read_only { hold_tokens(edit tx, [@account]) }
+  seen.account
 }
 
-// Without this lock, one of these accounts' tokens could be said to be revoked before the
-// transaction commits. If it already has been, the lock has the transaction start again. It isn't a
-// shared lock, since a stream of those could keep a revocation waiting.
+// Keeps these accounts' tokens from ending until the transaction does. If one has ended since that
+// began, the lock on its row has the transaction start again. A stream of those locks could keep a
+// revocation waiting for ever, so each follows an advisory lock, which is granted in turn.
 fn hold_tokens(edit tx: Tx, relied_on: [Int]) {
-  _ = tx.all<Int>(
-    "select id from {Accounts.rows()} where id = any({relied_on}) order by id for no key update"
+  _ = tx.all<Text>("""
+    select pg_advisory_xact_lock_shared(id)::text
+    from {Accounts.rows()} where id = any({relied_on}) order by id for share
+    """)
+}
+
+// Waits for each transaction that holds the account's token, and keeps later ones waiting.
+fn seize_token(edit tx: Tx, account: Int) {
+  _ = tx.one<Text>(
+    "select pg_advisory_xact_lock(id)::text from {Accounts.rows()} where id = {account}"
   )
 }
 
-pub check Coordinator { account: Int }
+pub check Coordinator {}
 
 pub Coordinator is verbs.Caller<Login> {
   checks = ["account"]
   fn admit(take by: Staff<Login>, _given: (), edit tx: Tx) -> Coordinator {
-    Coordinator { account: by.id.current_account(edit tx).id }
+    _ = by.id.current_account(edit tx)
+    Coordinator {}
   }
 }
-
-pub fn Coordinator.hold_token(self, edit tx: Tx) { hold_tokens(edit tx, [@account]) }
 
 // A coordinator who may replace or revoke the token of the account in the path.
 pub check TokenKeeper { account: Int }
@@ -104,7 +117,11 @@ data AccountInPath { id: Int }
 pub TokenKeeper is verbs.Caller<Login> {
   checks = ["account"]
   fn admit(take by: Staff<Login>, given: AccountInPath, edit tx: Tx) -> TokenKeeper {
+    // The lower account comes first, so that two who end each other's tokens don't deadlock.
+    if given.id <= by.id.account { seize_token(edit tx, given.id) }
     _ = by.id.current_account(edit tx)
+    if given.id > by.id.account { seize_token(edit tx, given.id) }
+
     if given.id == admin.account {
       fail error.conflict(
         "that account's token is a setting, so change ADMIN_TOKEN and restart every server",
@@ -319,7 +336,7 @@ data Given is Row { agency: Text, account: Int }
 
 pub fn Editor.find_agreement(self, edit tx: Tx, proposal: Int) -> Agreement {
   given = tx.all<Given>("select * from {standing_consents()} where proposal = {proposal}")
-  hold_tokens(edit tx, given.map(consent => consent.account) + [@login.account])
+  hold_tokens(edit tx, given.map(consent => consent.account))
   Agreement { agencies: given.map(consent => consent.agency) }
 }
 

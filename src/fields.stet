@@ -81,7 +81,6 @@ fn hand_over(coordinator: Coordinator, edit tx: Tx, field: Code, new: NewSource)
   }
 
   check_has_room(edit tx, new.agency)
-  coordinator.hold_token(edit tx)
   network.change(edit tx, field, (same, changing) => {
     same.execute("""
       update {access.transfers_to_hand_over(coordinator, changing)}

@@ -1785,61 +1785,99 @@ test "no route saves a request that was under way when its token was revoked or 
   })
 }
 
-// Holds up each write that has a key, once its token has been checked, and any to account 2.
-fn hold_up_writes(time: Duration) {
+// A write's transaction has begun at both of these, but has only checked its token at the second.
+type Stage = beginning | committing
+
+// Holds up each write that has a key for a second, and any write to account 2.
+fn hold_up_writes(stage: Stage) {
   with db.Pool = db.new_pool(), Db = test_db.of_scene() {
     db.transaction_no_retry(tx => {
-      _ = tx.execute_and_count("lock table acted_once in share mode")
+      if stage is :beginning {
+        _ = tx.execute_and_count("lock table acted_once in share mode")
+      }
+
       _ = tx.all<Int>("select id from account where id = 2 for no key update")
-      wait(time)
+      wait(1s)
     })
   }
 }
 
-// Calls `meanwhile` while the write is held up.
+// Has each write that saves a key wait for account 2 as it commits.
+fn add_commit_trap() {
+  with db.Pool = db.new_pool(), Db = test_db.of_scene() {
+    _ = db.execute("""
+      create function trap() returns trigger language plpgsql as $$
+      begin perform from account where id = 2 for share; return null; end $$
+      """)
+    _ = db.execute("""
+      create constraint trigger trap after insert on acted_once initially deferred
+      for each row execute function trap()
+      """)
+  }
+}
+
 fn while_held_up<R: Copy + Owned>(
-  write: concurrent fn() -> Reply,
+  stage: Stage,
+  write: scenarios.Call,
   meanwhile: concurrent fn() -> R,
 ) -> (Reply, R) {
   (_, reply, result) = tasks.all(
-    () => hold_up_writes(1s),
-    () => {
-      wait(200ms)
-      write()
-    },
-    () => {
-      wait(400ms)
-      meanwhile()
-    },
+    () => hold_up_writes(stage),
+    () => after_waiting(200ms, () => write.send()),
+    () => after_waiting(400ms, meanwhile),
   )
 
   (reply, result)
 }
 
+fn after_waiting<R>(time: Duration, step: fn() -> R) -> R {
+  wait(time)
+  step()
+}
+
 test "no route's write is saved after the end of its token is answered, even if it's held up" {
   set_time_limit(120s)
-  ending = each("DELETE", "POST")
+  (ending, stage) = (each("DELETE", "POST"), each(Stage.all))
   with_server(() => {
     _ = join("tax")
+    add_commit_trap()
     expect_a_write_for_each_route()
 
     for write in writes {
       id = add_account("Mari", write.steward_of)
       mari = with_key(with_new_token("Mari", id), "A")
-      (reply, saved) = while_held_up(
-        () => mari.call(write.method, write.path, write.body),
-        () => {
-          expect admin().call(ending, "/accounts/{id}/token", "").status() < 300
-          everything_saved()
-        },
-      )
+      request = mari.new_request(write.method, write.path, write.body)
+      (reply, saved) = while_held_up(stage, request, () => {
+        expect admin().call(ending, "/accounts/{id}/token", "").status() < 300
+        everything_saved()
+      })
 
       expect everything_saved() == saved
-      if reply.status() >= 300 {
-        expect reply.status() == 401
+      expect reply.status() < 300 or (reply.status() == 401 and stage is :beginning)
+
+      // The later writes need this one, and a consent has just lapsed with its token.
+      if reply.status() == 401 or write.path.contains("/consents/") {
         expect with_new_token("Mari", id).call(write.method, write.path, write.body).status() < 300
       }
     }
+  })
+}
+
+test "a token's later writes can't keep its revocation waiting" {
+  with_server(() => {
+    (_, tax) = (join_as_source(), join_with_copy("tax"))
+    add_commit_trap()
+    request = with_key(tax, "A").new_request("DELETE", "/fields/address/copies/tax", "")
+    (first, (revoked, later)) = while_held_up(
+      :committing,
+      request,
+      () => tasks.all(
+        () => admin().delete("/accounts/3/token"),
+        () => after_waiting(200ms, () => add_field(tax, "tax", "debt")),
+      ),
+    )
+
+    expect (first.status(), revoked.status(), later.status()) == (204, 204, 401)
   })
 }
 

@@ -1,8 +1,7 @@
 #!/usr/bin/env python3
 """Ends a consent or a token during a write. Nothing may change once that's answered.
 
-A lock on the transfers holds the write up after it has read its token and any consents. A scene can't
-do that, since it can't keep a transaction open while it waits.
+A lock on the transfers holds the write up after it has read its token and any consents.
 """
 import os
 import subprocess
