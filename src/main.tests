@@ -2025,6 +2025,65 @@ test "a copy's key lasts for a day as a transfer's does, through a restart and r
   })
 }
 
+// ## What a route doesn't take
+
+fn is_unknown_name(reply: Reply, name: Str) -> Bool {
+  reply.status() == 400
+    and reply.text_at("code") == "unknown_name"
+    and reply.text_at("field") == name
+}
+
+test "a body that says no neither consents nor approves" {
+  with_server(() => {
+    tax = add_late_health().tax
+    (proposal, retrying) = (propose_earlier(tax), with_key(tax, "A"))
+    path = "{path_of(proposal)}/consents/tax"
+    expect is_unknown_name(retrying.put(path, `{"consent": false}`), "consent")
+    expect retrying.put(path, "false").status() == 400
+    expect waiting_for(proposal) == `["tax"]` and is_conflict(apply(tax, proposal), "not_agreed")
+    expect retrying.put(path, "").status() == 204 and waiting_for(proposal) == "[]"
+
+    _ = withdraw("health")
+    (approval, unapproved) = ("/fields/address/copies/health/approval", copies_listed())
+    expect is_unknown_name(admin().put(approval, `{"is_approved": false}`), "is_approved")
+    expect copies_listed() == unapproved
+    expect admin().put(approval, `{}`).status() == 204 and copies_listed() != unapproved
+  })
+}
+
+test "a write that asks for a dry run isn't made" {
+  with_server(() => {
+    tax = add_late_health().tax
+    proposal = propose_earlier(tax)
+    _ = consent(tax, proposal, "tax")
+
+    path = "{path_of(proposal)}/apply"
+    expect is_unknown_name(tax.post("{path}?dry_run=1", ""), "dry_run")
+    expect anonymous().post("{path}?dry_run=1", "").status() == 401
+    expect is_unknown_name(tax.post(path, `{"dry_run": true}`), "dry_run")
+    expect is_unknown_name(admin().delete("/fields/address/transfers/2?dry_run=1"), "dry_run")
+    expect status_of(proposal) == "open" and apply(tax, proposal).status() == 200
+  })
+}
+
+test "a forecast or findings with a misspelled query isn't answered for another time" {
+  with_server(() => {
+    (tax, field) = (add_late_health().tax, "/fields/address")
+    for name in ["correctedAt", "from"] {
+      expect is_unknown_name(tax.get("{field}/forecast?{name}=2027-01-12T10:00:00Z"), name)
+    }
+
+    expect is_unknown_name(tax.get("{field}/findings?week=4"), "week")
+    for name in ["corrected_at", "corrected%5Fat", "&corrected_at"] {
+      expect tax.get("{field}/forecast?{name}=2027-01-12T10:00:00Z").text_at("copies.1.settles_at")
+        == "2027-01-13T02:30:00+02:00"
+    }
+
+    expect admin().get("/findings?from=2027-01-11T00:00:00Z&weeks=4&limit=1").status() == 200
+    expect anonymous().get("/healthz?probe=1").status() == 200
+  })
+}
+
 // ## Every route
 // These find the routes by themselves, including any that are added later.
 
