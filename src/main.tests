@@ -2084,6 +2084,72 @@ test "a forecast or findings with a misspelled query isn't answered for another 
   })
 }
 
+// Returns the names that README.md gives for the route's query.
+fn query_names_of(method: Str, path: Str) -> List<Text> {
+  if method != "GET" { return [] }
+  if path == "/findings" { return ["from", "weeks", "limit", "after"] }
+  match path.cut_last('/').1 else "" {
+    "forecast" => ["corrected_at"]
+    "findings" | "impact" => ["from", "weeks"]
+    "agencies" | "accounts" | "fields" | "copies" | "transfers" | "proposals" => ["limit", "after"]
+    else => []
+  }
+}
+
+// Spoils a valid request in each way, and then sends it as it is, all with one key.
+fn expect_takes_no_more(method: Str, path: Str, body: Str, key: Str) {
+  (caller, saved) = (with_key(admin(), key), everything_saved())
+  for name in [
+    "corrected_at", "from", "weeks", "limit", "after", "field", "id", "agency", "Limit",
+  ] {
+    if not query_names_of(method, path).has(name) {
+      expect is_unknown_name(caller.call(method, "{path}?{name}=1", body), name)
+    }
+  }
+
+  taken = query_names_of(method, path).map(name => match name {
+    "weeks" | "limit" => "{name}=1&"
+    else => "{name}=&"
+  })
+
+  target = "{path}?{taken.join("")}"
+  expect is_unknown_name(caller.call(method, "{target}dry%20run", body), "dry run")
+
+  spoiled = if body == `{}` { `{"limit":1}` } else { `{"limit":1,` + body[1..] }
+  expect is_unknown_name(caller.call(method, path, spoiled), "limit")
+  for other in ["false", "null", "[]", `""`, " ", `{}{}`] {
+    expect caller.call(method, path, other).status() == 400
+  }
+
+  expect caller.call(method, path, "consent=false", :form).status() == 400
+  expect anonymous().call(method, "{path}?dry_run=1", spoiled).status() == 401
+  expect everything_saved() == saved
+  expect caller.call(method, target, body).status() < 300
+}
+
+test "no write succeeds with a name or a body that its route doesn't take, or uses up its key" {
+  set_time_limit(120s)
+  with_server(() => {
+    _ = join("tax")
+    expect_a_write_for_each_route()
+    for at, write in writes {
+      expect_takes_no_more(write.method, write.path, write.body, "{at}")
+    }
+  })
+}
+
+test "no read succeeds with a name or a body that its route doesn't take" {
+  set_time_limit(120s)
+  with_server(() => {
+    _ = propose_earlier(add_late_health().tax)
+    for (method, route) in scenarios.served_routes() {
+      if method != "GET" or route == "/healthz" { continue }
+      path = route.replace(":field", "address").replace(":id", "1")
+      expect_takes_no_more(method, path, `{}`, "A")
+    }
+  })
+}
+
 // ## Every route
 // These find the routes by themselves, including any that are added later.
 
