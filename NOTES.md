@@ -30,6 +30,8 @@
 14. A handover moves no arrival. The field's forecasts and findings are as before, but for the
     source's name.
 15. A handover takes effect whole, and one that's refused changes nothing.
+16. No request succeeds with a name in its query or body that its route doesn't take, except on
+    `/healthz`.
 
 ## Other rules
 - Schedules follow Estonian clocks, with summer time. A run at a time that the clocks skip begins an
@@ -81,3 +83,5 @@
   Withdrawing one that isn't there gets 204.
 - A proposal's title can't be empty. Its outdated proposals count toward an account's quota.
 - A 403, or the 404 for a consent that isn't needed, comes before `outdated` or `already_applied`.
+- The 400 for an unknown name in a query, or for a body that isn't taken, comes after a 401 and after
+  the 403 of a coordinator's route. It comes before any 404 or 409 of the route's, even `key_reused`.

@@ -66,6 +66,10 @@ would have had to propose it again.
 Every route but `/healthz` needs a bearer token. A steward acts for their own agency, and a
 coordinator for any. A list takes `limit` and `after`, which is the last page's `next`.
 
+A name in a query or a body that the route doesn't take gets 400, with the `code` `unknown_name` and
+the name in `field`. A route that takes no body accepts an empty one or `{}`, and answers 400 to any
+other. `/healthz` ignores both.
+
 | Route | Who | Body or query |
 |-|-|-|
 | `POST /agencies` | coordinator | `code`, `name` |
@@ -215,6 +219,8 @@ Only tested:
   are made at once have to end as some order of them does. Each quota is tried at its limit.
 - That each route asks for the right agency or role. Every route is tried as another agency's
   steward.
+- That a route refuses what it doesn't take, and then saves nothing and leaves the key unused. Every
+  route is sent other routes' names, and bodies of each kind.
 - That nothing sent with a token changes anything once its revocation or replacement is answered.
   Every route that writes is tried with its body still on its way, and held up by a lock. A script
   also races a write against the end of its token, 1,000 times.

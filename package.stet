@@ -8,3 +8,6 @@ limits src/main.stet
   // One file says which rows a statement can reach. Plain SQL can reach any (stet doc POSTGRES).
   only src/access may use server/tables
   nobody may use db.unchecked
+
+  // Every route is added by way of the file that refuses what it doesn't take.
+  only src/routes may use verbs.Verbs.read, verbs.Verbs.query, verbs.Verbs.change

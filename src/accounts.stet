@@ -6,10 +6,10 @@ import server/auth
 import server/db { Page, Tx }
 import server/http { Created }
 import server/row
-import server/verbs { Verbs }
 import ./access { Coordinator, Login, Role, TokenKeeper }
 import ./agencies
 import ./inputs { Code, Name, Paging }
+import ./routes { StrictVerbs }
 
 pub fn add_routes(edit router: http.Router<Login>) {
   router.read("GET /accounts", list_accounts)

@@ -5,9 +5,9 @@ import sql { Row }
 import server/db { Page, Tx }
 import server/http { Created, SignedIn }
 import server/row_ids { Id }
-import server/verbs { Verbs }
 import ./access { Agencies, Coordinator, Login }
 import ./inputs { Code, Name, Paging }
+import ./routes { StrictVerbs }
 
 pub fn add_routes(edit router: http.Router<Login>) {
   router.read("GET /agencies", list_agencies)

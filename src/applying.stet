@@ -1,12 +1,12 @@
 // Makes a proposal's changes, once the agencies have agreed to them.
 import server/db { Tx }
 import server/http
-import server/verbs { Verbs }
 import ./access { Agreement, Editor, Login }
 import ./changes { Changes }
 import ./inputs { Code }
 import ./network
 import ./proposals { ProposalView }
+import ./routes { StrictVerbs }
 import ./transfers
 
 pub fn add_routes(edit router: http.Router<Login>) {

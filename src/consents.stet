@@ -2,10 +2,10 @@
 import error
 import server/db { Tx }
 import server/http
-import server/verbs { Verbs }
 import ./access { Editor, Login }
 import ./inputs { Code }
 import ./proposals
+import ./routes { StrictVerbs }
 
 pub fn add_routes(edit router: http.Router<Login>) {
   router.change("PUT /fields/:field/proposals/:id/consents/:agency", give)

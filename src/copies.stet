@@ -6,13 +6,13 @@ import server/db { Page, Tx }
 import server/http { SignedIn }
 import server/row
 import server/row_ids
-import server/verbs { Verbs }
 import ./access { Coordinator, Editor, Login }
 import ./agencies
 import ./fields
 import ./inputs { Code, Paging }
 import ./network
 import ./outlook { TargetMinutes }
+import ./routes { StrictVerbs }
 
 pub fn add_routes(edit router: http.Router<Login>) {
   router.query("GET /fields/:field/copies", list_copies)

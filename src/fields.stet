@@ -6,11 +6,11 @@ import server/db { Page, Tx }
 import server/http { Created, SignedIn }
 import server/row
 import server/row_ids { Id }
-import server/verbs { Verbs }
 import ./access { Coordinator, Editor, Fields, Login }
 import ./agencies
 import ./inputs { Code, Name, Paging }
 import ./network
+import ./routes { StrictVerbs }
 
 pub fn add_routes(edit router: http.Router<Login>) {
   router.read("GET /fields", list_fields)

@@ -6,7 +6,6 @@ import sql { Row }
 import server/db { Page }
 import server/http { SignedIn }
 import server/owned
-import server/verbs { Verbs }
 import ./access { Coordinator, Login }
 import ./calendar { Time, week }
 import ./forecasts { OverwriteView }
@@ -14,6 +13,7 @@ import ./horizon
 import ./inputs { Code }
 import ./network { Network }
 import ./outlook
+import ./routes { StrictVerbs }
 
 pub fn add_routes(edit router: http.Router<Login>) {
   router.read("GET /findings", list_findings)

@@ -3,7 +3,6 @@ import json { Json }
 import server/db
 import server/http { SignedIn }
 import server/row_ids { Id }
-import server/verbs { Verbs }
 import ./access { Login, Transfers }
 import ./calendar { Time }
 import ./copies { FieldCopy }
@@ -12,6 +11,7 @@ import ./history { Run }
 import ./inputs { Code }
 import ./network { Network }
 import ./outlook { Outlook }
+import ./routes { StrictVerbs }
 
 pub fn add_routes(edit router: http.Router<Login>) {
   router.read("GET /fields/:field/forecast", show_forecast)

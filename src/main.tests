@@ -2116,7 +2116,10 @@ fn expect_takes_no_more(method: Str, path: Str, body: Str, key: Str) {
   expect is_unknown_name(caller.call(method, "{target}dry%20run", body), "dry run")
 
   spoiled = if body == `{}` { `{"limit":1}` } else { `{"limit":1,` + body[1..] }
-  expect is_unknown_name(caller.call(method, path, spoiled), "limit")
+  for sender in [caller, caller.with_slow_body(1s)] {
+    expect is_unknown_name(sender.call(method, path, spoiled), "limit")
+  }
+
   for other in ["false", "null", "[]", `""`, " ", `{}{}`] {
     expect caller.call(method, path, other).status() == 400
   }

@@ -7,12 +7,12 @@ import server/db { Page, Tx }
 import server/http { Created, SignedIn }
 import server/row
 import server/row_ids { Id }
-import server/verbs { Verbs }
 import ./access { Editor, Login, Proposals, Transfers }
 import ./changes { Changes, Rescheduling }
 import ./fields
 import ./inputs { Code, Paging }
 import ./network
+import ./routes { StrictVerbs }
 import ./transfers { NewTransfer, Transfer }
 
 pub fn add_routes(edit router: http.Router<Login>) {

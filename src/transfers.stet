@@ -6,12 +6,12 @@ import server/db { Page, Tx }
 import server/http { Created, SignedIn }
 import server/row
 import server/row_ids { Id }
-import server/verbs { Verbs }
 import ./access { Editor, Login, Transfers }
 import ./calendar { WeeklyTime }
 import ./fields
 import ./inputs { Code, Paging }
 import ./network
+import ./routes { StrictVerbs }
 import ./timetable { DurationMinutes }
 
 pub fn add_routes(edit router: http.Router<Login>) {
