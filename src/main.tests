@@ -1,6 +1,7 @@
 // These tests run the real server beside an empty database, on a simulated network and clock.
 import json
 import keys { FakeKeys }
+import net
 import sql
 import tasks
 import server/access_test { Customer }
@@ -1114,6 +1115,48 @@ test "a proposal isn't applied by a consent that has lapsed" {
     expect consent(again, proposal, "tax").status() == 204
     start([])
     expect apply(health, proposal).status() == 200
+  })
+}
+
+// ## Servers with different settings
+
+data Server { process: scenarios.HostProcess, port: net.Port, setting: Text }
+
+// Starts another server on the same database. It exits if the port is taken.
+fn start_server(port: net.Port, setting: Str) -> Server {
+  Keys.put("ADMIN_TOKEN", setting)
+  process = scenarios.start_command("PORT={port}")
+  wait(1s)
+  Server { process, port, setting }
+}
+
+fn Server.admin(self) -> TestClient { with_token("admin", @setting).with_port(@port) }
+
+fn Server.stop(self) {
+  @process.signal(:kill)
+  expect @process.wait_for_exit(10s) is not none
+}
+
+test "a consent that's sent to the old server of a rolling change doesn't come back with its token" {
+  with_server(() => {
+    tax = add_late_health().tax
+    (proposal, at_second) = (propose_earlier(tax), tax.with_port(9001))
+    kill()
+    first = start_server(9000, admin_token)
+    var second = start_server(9001, "another token for the admin")
+    expect consent(first.admin(), proposal, "tax").status() is 204 | 409
+    first.stop()
+    expect is_conflict(apply(at_second, proposal), "not_agreed")
+
+    second.stop()
+    second = start_server(9001, admin_token)
+    expect at_second.get(path_of(proposal)).json_at("waiting_for") == `["tax"]`
+    expect is_conflict(apply(at_second, proposal), "not_agreed")
+
+    expect consent(second.admin(), proposal, "tax").status() == 204
+    second.stop()
+    _ = start_server(9001, admin_token)
+    expect apply(at_second, proposal).status() == 200
   })
 }
 
