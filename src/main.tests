@@ -1160,6 +1160,63 @@ test "a consent that's sent to the old server of a rolling change doesn't come b
   })
 }
 
+type Slot = Int where 0 <= it <= 1
+type AdminToken = a | b
+
+// A server that's running in the slot is restarted, or has its port asked for by another.
+type Operation = consent(Slot) | restart(Slot, AdminToken) | stop(Slot) | clash(Slot, AdminToken)
+
+fn AdminToken.setting(self) -> Text { "{admin_token} {@name}" }
+
+test "whatever servers start and stop, a consent that any has called lapsed stays so" (
+  operations: [Operation; 12],
+) {
+  set_time_limit(120s)
+  with_server(() => {
+    proposal = propose_earlier(add_late_health().tax)
+    kill()
+    var servers = Map<Slot, Server>(), latest = AdminToken.b.setting()
+    servers[0] = start_server(9000, AdminToken.a.setting())
+    servers[1] = start_server(9001, latest)
+
+    var giver: Text = "", has_lapsed = true, may_lapse = true
+    for operation in operations {
+      match operation {
+        :consent(slot) => if servers.get(slot) is some(server) {
+          status = consent(server.admin(), proposal, "tax").status()
+          expect status == 204 or (status == 409 and server.setting != latest)
+          if status == 204 {
+            (giver, has_lapsed, may_lapse) = (server.setting, false, false)
+          }
+        }
+        :restart(slot, token) => {
+          if servers.get(slot) is some(server) { server.stop() }
+          latest = token.setting()
+          servers[slot] = start_server(if slot == 0 { 9000 } else { 9001 }, latest)
+          if latest != giver { may_lapse = true }
+        }
+        :stop(slot) => if servers.swap_remove(slot) is some(server) { server.stop() }
+        :clash(slot, token) => if servers.get(slot) is some(server) {
+          expect start_server(server.port, token.setting()).process.wait_for_exit(1m) == 1
+          if token.setting() != giver { may_lapse = true }
+        }
+      }
+
+      views = servers.map((_, server) => server.admin().get(path_of(proposal)))
+      if views.any(view => view.json_at("waiting_for") != "[]") { has_lapsed = true }
+      if has_lapsed {
+        expect may_lapse and views.all(view => view.json_at("waiting_for") == `["tax"]`)
+      }
+    }
+
+    for _, server in servers {
+      is_applied = apply(server.admin(), proposal).status() == 200
+      expect is_applied == (not has_lapsed and server.setting == giver)
+      if is_applied { break }
+    }
+  })
+}
+
 // ## Handovers
 
 fn hand_over(caller: TestClient, agency: Str = "registry", field: Str = "address") -> Reply {
