@@ -32,6 +32,7 @@
 15. A handover takes effect whole, and one that's refused changes nothing.
 16. No request succeeds with a name in its query or body that its route doesn't take, except on
     `/healthz`.
+17. A consent that has lapsed never stands again, unless it's given again.
 
 ## Other rules
 - Schedules follow Estonian clocks, with summer time. A run at a time that the clocks skip begins an
@@ -77,8 +78,10 @@
   one that only puts a schedule's times in another order, or applying a proposal that changes nothing.
 - A proposal needs the consent of each agency that receives a transfer that it names, even if it
   reschedules that transfer to the times that it already has.
-- A consent lapses once the token that last gave it no longer signs in. One that was given with
-  `ADMIN_TOKEN` doesn't come back if the setting is later changed back.
+- A consent lapses once the token that last gave it is revoked or replaced. One that was given with
+  `ADMIN_TOKEN` lapses on every server when any starts with another setting, and may do so even if
+  that start fails. It can be given again. Stopping a server, or restarting it with the same setting,
+  ends none.
 - Any of an agency's stewards, or a coordinator, may withdraw its consent, whoever gave it.
   Withdrawing one that isn't there gets 204.
 - A proposal's title can't be empty. Its outdated proposals count toward an account's quota.

@@ -121,7 +121,7 @@ in a query has to be in the years 2000 to 2999 in UTC, even if it came from a fi
 
 A change that breaks a rule gets 409, with a `code`: `writes_to_source`, `untraced_copy`,
 `unapproved_sender`, `no_copy`, `still_copied`, `code_taken` or `over_quota`. A proposal's routes
-also have `not_agreed`, `outdated` and `already_applied`.
+also have `not_agreed`, `outdated`, `already_applied` and `old_setting`.
 
 ## Retrying a write
 
@@ -154,6 +154,11 @@ other, even one that you've just revoked. So if one of those leaks:
    setting.
 
 Each consent that those tokens gave lapses, so open proposals need them again.
+
+Starting a server with another `ADMIN_TOKEN` ends the old one's consents for good. A server that still
+has the old setting then answers 409 `old_setting` to a consent by account 1, and to applying a
+proposal that has one. Use a new server for those, or restart the old one if you've called the change
+off. A start that can't open its port ends those consents too, but they can be given again at once.
 
 ## Limits
 
@@ -234,6 +239,8 @@ Only tested:
   them does. Impacts are compared with the model that follows all the runs.
 - That a proposal isn't applied after a consent is said to have ended. A script holds one up on a
   lock, and then withdraws the consent or ends a token.
+- That a lapsed consent doesn't come back. One that's given with `ADMIN_TOKEN` is followed through
+  generated starts, stops and failed starts of two servers, with either of two settings.
 - That each kind of change outdates a field's proposals, and that a write which changes nothing
   doesn't. Triggers do that, so it covers a write made directly in SQL too.
 - That a handover moves no arrival. Forecasts and findings are compared before and after, for

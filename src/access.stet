@@ -41,8 +41,6 @@ pub fn AdminMark.of(admin_token: keys.Key) -> AdminMark {
   fail config.invalid("ADMIN_TOKEN", "no key could be derived from it")
 }
 
-fn admin_hash() -> List<u8> { settings.Given<AdminMark>.get().hash }
-
 data Account is Row { id: Int, role: Role, agency: Text? }
 
 // The admin's token is a setting. Every other is stored, as its hash.
@@ -147,10 +145,14 @@ pub Editor is verbs.Caller<Login> {
 
 pub data Signer { account: Int, token_hash: List<u8> }
 
-pub fn Editor.signer(self) -> Signer {
+pub fn Editor.signer(self, edit tx: Tx) -> Signer {
   Signer {
     account: @login.account,
-    token_hash: if @login.token_hash is some(hash) { copy hash[..] } else { admin_hash() },
+    token_hash: if @login.token_hash is some(hash) {
+      copy hash[..]
+    } else {
+      hold_admin_mark(edit tx).hash
+    },
   }
 }
 
@@ -322,11 +324,11 @@ Consents is tables.Shared {
   fixed = ["proposal", "agency"]
 }
 
-// Leaves out those whose token no longer signs in.
+// Leaves out those whose token has been revoked or replaced.
 pub fn standing_consents() -> sql.Rows<Consents> {
   Consents.rows()
     .where("""
-      (consent.account = {admin.account} and consent.token_hash = {admin_hash()})
+      (consent.account = {admin.account} and consent.token_hash in (select setting.mark from {AdminSetting.rows()} setting))
       or exists (select 1 from {Accounts.rows()} signer where signer.token_hash = consent.token_hash)
       """)
     .read_only()
@@ -337,6 +339,7 @@ data Given is Row { agency: Text, account: Int }
 pub fn Editor.find_agreement(self, edit tx: Tx, proposal: Int) -> Agreement {
   given = tx.all<Given>("select * from {standing_consents()} where proposal = {proposal}")
   hold_tokens(edit tx, given.map(consent => consent.account))
+  if given.any(consent => consent.account == admin.account) { _ = hold_admin_mark(edit tx) }
   Agreement { agencies: given.map(consent => consent.agency) }
 }
 
@@ -344,9 +347,50 @@ pub fn consents_of(mandate: Mandate) -> sql.Writable<Consents, sql.Everyone> {
   Consents.rows().restrict_to("agency = {mandate.agency}")
 }
 
-// These have lapsed already, but would stand again if the setting were changed back.
-pub fn drop_consents_by_earlier_admin_tokens(edit tx: Tx, present: AdminMark) {
+// ## The admin's setting
+// Servers that share the database can have different settings. The admin's consents go by that of
+// the last one to start, so that all of them agree on which stand.
+
+type AdminSetting {}
+AdminSetting is tables.Shared { name = "admin_setting" }
+
+// The table's one row.
+pub data LastStart is Row { number: Int, mark: List<u8>? }
+
+// Returns the start before this one. If that had another setting, the admin's consents end for
+// good.
+pub fn record_start(edit tx: Tx, own: AdminMark) -> LastStart {
+  before = row.required(tx.one<LastStart>("select * from {AdminSetting.rows()} for no key update"))
+  tx.execute("update {AdminSetting.rows()} set number = number + 1, mark = {own.hash}")
+
+  // An older build doesn't record its start, and saves a consent whatever its setting is.
+  is_changed = before.mark is some(mark) and mark != own.hash
+  tx.execute("""
+    delete from {Consents.rows()}
+    where account = {admin.account} and ({is_changed} or token_hash <> {own.hash})
+    """)
+
+  before
+}
+
+// Lets the servers that are running take the admin's consents again, unless another has started
+// since.
+pub fn record_failed_start(edit tx: Tx, before: LastStart) {
   tx.execute(
-    "delete from {Consents.rows()} where account = {admin.account} and token_hash <> {present.hash}"
+    "update {AdminSetting.rows()} set mark = {before.mark} where number = {before.number + 1}"
   )
+}
+
+// Keeps any server from starting until the transaction ends. It fails if this one's setting is old.
+fn hold_admin_mark(edit tx: Tx) -> AdminMark {
+  own = settings.Given<AdminMark>.get()
+  if tx.one<Int>("select number from {AdminSetting.rows()} where mark = {own.hash} for update")
+      is none {
+    fail error.conflict(
+      "a server has since started with another ADMIN_TOKEN, so use that one or restart this one",
+      code: "old_setting",
+    )
+  }
+
+  own
 }

@@ -16,7 +16,7 @@ fn give(editor: Editor, edit tx: Tx, field: Code, id: Int, agency: Code) {
   own = access.consents_of(editor.act_for(agency))
   check_is_asked(edit tx, field, id, agency)
 
-  signer = editor.signer()
+  signer = editor.signer(edit tx)
   tx.execute("""
     insert into {own} (proposal, agency, account, token_hash)
     values ({id}, {agency}, {signer.account}, {signer.token_hash})

@@ -147,5 +147,13 @@ pub Migrations is db.Schema {
           for each row when (old.source <> new.source) execute function outdate_proposals_of_field()
         """,
     ),
+    // Its one row counts the servers' starts, and has the mark of the last one's ADMIN_TOKEN.
+    db.step(
+      "create_admin_setting",
+      """
+        create table admin_setting (number bigint primary key, mark bytea);
+        insert into admin_setting (number) values (0)
+        """,
+    ),
   ]
 }

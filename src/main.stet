@@ -84,8 +84,8 @@ fn main() {
   // handler has checked is still true when it commits.
   var opened = db.open_from_settings(db.all_serializable())
   opened.migrate<database.Migrations>()
-  with Db = opened {
-    db.transaction(tx => access.drop_consents_by_earlier_admin_tokens(edit tx, admin_mark))
+  earlier = with Db = opened {
+    db.transaction(tx => access.record_start(edit tx, admin_mark))
   }
 
   // Up to four cores serve requests. They share what's created above, and the database's
@@ -102,5 +102,11 @@ fn main() {
         add_routes,
       )
     }
-  })
+  }) catch e {
+    with Db = opened {
+      db.transaction(tx => access.record_failed_start(edit tx, earlier))
+    }
+
+    fail e
+  }
 }

@@ -1144,7 +1144,7 @@ test "a consent that's sent to the old server of a rolling change doesn't come b
     kill()
     first = start_server(9000, admin_token)
     var second = start_server(9001, "another token for the admin")
-    expect consent(first.admin(), proposal, "tax").status() is 204 | 409
+    expect is_conflict(consent(first.admin(), proposal, "tax"), "old_setting")
     first.stop()
     expect is_conflict(apply(at_second, proposal), "not_agreed")
 
@@ -1157,6 +1157,35 @@ test "a consent that's sent to the old server of a rolling change doesn't come b
     second.stop()
     _ = start_server(9001, admin_token)
     expect apply(at_second, proposal).status() == 200
+  })
+}
+
+test "a consent that a failed start has ended can be given again, and then outlasts a restart" {
+  with_server(() => {
+    tax = add_late_health().tax
+    proposal = propose_earlier(tax)
+    _ = consent(admin(), proposal, "tax")
+    expect start_server(scenarios.port, "another token for the admin").process.wait_for_exit(1m)
+      == 1
+    expect waiting_for(proposal) == `["tax"]`
+
+    expect consent(admin(), proposal, "tax").status() == 204
+    restart_with_admin_token(admin_token)
+    expect apply(tax, proposal).status() == 200
+  })
+}
+
+test "a consent by the admin outlasts the first start that's recorded, if that has its setting" {
+  setting = each(admin_token, "another token for the admin")
+  with_server(() => {
+    proposal = propose_earlier(add_late_health().tax)
+    _ = consent(admin(), proposal, "tax")
+    with db.Pool = db.new_pool(), Db = test_db.of_scene() {
+      expect db.execute("update admin_setting set number = 0, mark = null") == 1
+    }
+
+    for token in [setting, admin_token] { restart_with_admin_token(token) }
+    expect waiting_for(proposal) == if setting == admin_token { "[]" } else { `["tax"]` }
   })
 }
 
