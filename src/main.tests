@@ -2062,6 +2062,22 @@ test "a late retry doesn't undo a newer target, or bring a removed copy back" {
   })
 }
 
+test "a retry isn't shown a removed field, whoever has registered its code since" {
+  heir = each("police", "tax")
+  with_server(() => {
+    (tax, _, _) = (with_key(join("tax"), "A"), join("police"), join("registry"))
+    coordinator = with_key(admin(), "B")
+    expect add_field(tax, "tax", "phone").status() == 201
+    expect hand_over(coordinator, field: "phone").status() == 200
+    expect admin().delete("/fields/phone").status() == 204
+    expect add_field(with_key(add_steward(heir, "Mari"), "C"), heir, "phone").status() == 201
+
+    expect is_conflict(add_field(tax, "tax", "phone"), "already_done")
+    expect is_conflict(hand_over(coordinator, field: "phone"), "already_done")
+    expect source_of("phone") == heir
+  })
+}
+
 test "a repeated revocation gets its first 204, and doesn't end a token handed out since" {
   with_server(() => {
     (tax, revoking) = (join("tax"), with_key(admin(), "K"))
