@@ -2121,6 +2121,30 @@ test "no route takes a repeat as a new write, except to hand out a token" {
   })
 }
 
+test "no route's repeat takes a new row for a removed one that had the same names" {
+  with_server(() => {
+    _ = join("tax")
+    expect_a_write_for_each_route()
+    firsts = List.filled_by(writes.size, at => writes[at].send_with_key("key-{at}"))
+    is_gone = List.filled_by(writes.size, at => writes[at].shows_removed_row(firsts[at]))
+
+    // The field is made again, and gets transfer 2 and proposals 3 and 4.
+    for write in writes.filter(one => one.path.starts_with("/fields")) {
+      path = write.path
+        .replace("transfers/1", "transfers/2")
+        .replace("proposals/1", "proposals/3")
+        .replace("proposals/2", "proposals/4")
+      body = write.body.replace("[1]", "[2]").replace(`"id":1`, `"id":2`)
+      expect admin().call(write.method, path, body).status() < 300
+      for at, earlier in writes {
+        if is_gone[at] {
+          expect is_conflict(earlier.send_with_key("key-{at}"), "already_done")
+        }
+      }
+    }
+  })
+}
+
 fn Write.send_with_key(self, key: Str) -> Reply {
   with_key(admin(), key).call(@method, @path, @body)
 }
