@@ -130,7 +130,8 @@ same request again with the same key, from the same account. A key lasts 24 hour
 and in that time:
 - A repeat changes nothing. It gets the first reply, with the header `x-already-done`, even if that
   is out of date. But if the reply had a field, a transfer or a proposal that has since been removed,
-  it gets 409 `already_done`. The transfers that a proposal names don't count for that.
+  it gets 409 `already_done`, whoever has registered the field's code since. The transfers that a
+  proposal names don't count for that.
 - A different request with that key gets 409 `key_reused`.
 - A write that was refused doesn't use up its key.
 
@@ -232,7 +233,8 @@ Only tested:
 - That such a token never signs in again. Every token is tried after each of a generated sequence of
   replacements, revocations and changes of `ADMIN_TOKEN`.
 - That a repeat with its key changes nothing. Every route that writes is repeated after each later
-  write, including the one that undoes it. The 24 hours are tried on a copy and on a transfer.
+  write, including the one that undoes it, and as its removed field is made again. The 24 hours are
+  tried on a copy and on a transfer.
 - That applying saves just what was previewed, whole and once, and that nothing else about a
   proposal changes a forecast or a finding. Generated sequences of proposals, consents, new tokens
   and other changes are compared with a model, and those made at once have to end as some order of

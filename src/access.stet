@@ -241,11 +241,11 @@ pub type Fields {}
 
 Fields is tables.Shared {
   name = "field"
-  fixed = ["code"]
+  fixed = ["id", "code"]
 }
 
 pub Fields is row_ids.Table {
-  fn column() -> row_ids.Column { Fields.whole().ids_in("code") }
+  fn column() -> row_ids.Column { Fields.whole().ids_in("id") }
 }
 
 pub fn fields() -> sql.Rows<Fields> { Fields.rows().read_only() }

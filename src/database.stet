@@ -155,5 +155,16 @@ pub Migrations is db.Schema {
         insert into admin_setting (number) values (0)
         """,
     ),
+    // The replies that are kept already know their fields by code, so those fields have it as their
+    // id.
+    db.step(
+      "add_field_id",
+      """
+        alter table field add column id text unique;
+        alter table field alter column id set default gen_random_uuid();
+        update field set id = code
+        """,
+    ),
+    db.step("require_field_id", "alter table field alter column id set not null"),
   ]
 }

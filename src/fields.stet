@@ -22,7 +22,17 @@ pub fn add_routes(edit router: http.Router<Login>) {
 
 const max_fields_per_source = 10_000
 
-pub data Field is Json, Row { code: Id<Fields>, name: Text, source: Code }
+// A removed field's code can be registered again, so a reply that's kept for a retry goes by its
+// id.
+pub data Field is Row, row_ids.Searchable {
+  // Skipping it needs a default, though no Field is read from JSON.
+  id: Id<Fields> = Id<Fields>(""),
+  code: Code,
+  name: Text,
+  source: Code,
+}
+
+pub Field is Json { skip id }
 
 pub fn find(edit tx: Tx, code: Code) -> Field {
   tx.one<Field>("select * from {access.fields()} where code = {code}")

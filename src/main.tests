@@ -2078,6 +2078,23 @@ test "a retry isn't shown a removed field, whoever has registered its code since
   })
 }
 
+test "a field from before fields had ids is told from a later one with its code" {
+  rows: List<Sql> = [
+    "insert into agency values ('tax', 'Tax'), ('registry', 'Registry')",
+    "insert into field values ('address', 'Address', 'tax')",
+  ]
+
+  test_db.run(main, database.Migrations.steps[..14], inserts: rows, () => {
+    retrying = with_key(admin(), "A")
+    for _ in 0..2 { expect hand_over(retrying).status() == 200 }
+    expect test_db.rows("select code from field where id <> code") == []
+
+    expect admin().delete("/fields/address").status() == 204
+    expect add_field(admin(), "registry").status() == 201
+    expect is_conflict(hand_over(retrying), "already_done")
+  })
+}
+
 test "a repeated revocation gets its first 204, and doesn't end a token handed out since" {
   with_server(() => {
     (tax, revoking) = (join("tax"), with_key(admin(), "K"))
