@@ -1,10 +1,9 @@
 # Notes
 
 ## Open questions about the spec
-- **Should a field be handed over to an agency that holds a copy of it?** The ticket doesn't say.
-  Keeping the copy would let transfers write over the source (rule 4), and dropping it would change
-  the forecasts (rule 14). So that gets 409 `writes_to_source`, even if nothing fills the copy. The
-  copy has to be removed first, and so does each transfer that reads from it.
+- **If a change of `ADMIN_TOKEN` is called off, when should the new token's consents lapse?** Stopping
+  the new server looks just like the first half of a restart, which has to keep them. So they stand
+  until a server starts with another setting, though no server with the old one will apply them.
 
 ## Rules that must always hold
 1. A transfer carries only what had arrived before it began.
@@ -51,6 +50,7 @@
   time came back in 2002, the first is enough.)
 - A field's source only changes by a coordinator's handover, which needs no consent. The new source
   becomes the sender of the field's transfers that read from the old one, which is left with no copy.
+- A field can't be handed over to an agency that holds a copy, even one that nothing fills.
 - A handover makes the field's open proposals outdated, even if it changes no transfer. Every proposal
   keeps the senders that it was written with.
 - A field counts toward its present source's quota. Naming that source in a handover gets 200 and
@@ -76,6 +76,8 @@
 - Any other change to a field's copies, targets, approvals or transfers makes its open proposals
   outdated for good. A write that's refused, or that leaves everything as it was, doesn't. Nor does
   one that only puts a schedule's times in another order, or applying a proposal that changes nothing.
+- Any steward's change outdates proposals, and a steward's own transfer can harm a copy downstream.
+  Coordinators deal with both.
 - A proposal needs the consent of each agency that receives a transfer that it names, even if it
   reschedules that transfer to the times that it already has.
 - A consent lapses once the token that last gave it is revoked or replaced. One that was given with

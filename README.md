@@ -11,7 +11,9 @@ It needs Postgres 14 or later. Build it with `stet build`, and then:
     export ADMIN_TOKEN=$(openssl rand -hex 16)   # the first coordinator's token
     kit/bin/with-database tmp/main &             # on a development database, or set DATABASE_URL
 
-It listens on 127.0.0.1:8080, unless you set `HOST` or `PORT`.
+It listens on 127.0.0.1:8080, unless you set `HOST` or `PORT`. `/healthz` only says that the server
+is running, and not that it can reach the database. `ADMIN_TOKEN` can't sign in if it ends in a space
+or a newline.
 
 ## An example
 
@@ -146,6 +148,9 @@ For most accounts, `DELETE /accounts/:id/token` ends the token, and `POST` repla
 only token is `ADMIN_TOKEN`, so both routes refuse it with 409 `token_is_setting`. To end that one,
 change the setting to a new random value, and restart every server.
 
+Once a revocation or a replacement is answered, nothing that was sent with the old token changes
+anything, so you can trust what you then look at.
+
 A thief with a coordinator's token, such as `ADMIN_TOKEN`, can add accounts and give a token to any
 other, even one that you've just revoked. So if one of those leaks:
 1. Stop every server. Change `ADMIN_TOKEN`, and start one server that only you can reach.
@@ -171,7 +176,9 @@ off. A start that can't open its port ends those consents too, but they can be g
   them up, until a coordinator removes a transfer.
 - An account may have 20 unapplied proposals on a field. A proposal's body may be 640 KiB, which has
   room for all of a field's runs. A page of 100 such proposals holds up one core for about a second.
-- A forecast, findings or an impact that takes over 30 seconds gets 504.
+- Applied proposals have no quota, and only the body's size limits a title.
+- A forecast, findings or an impact that takes over 30 seconds gets 504. A page of `GET /findings`
+  shares one such limit, so ask for a smaller `limit` after a 504.
 - There's no rate limit. A caller who asks for a full field's findings dozens of times at once can
   use 2 GB and make other requests time out, until a coordinator revokes their token.
 
