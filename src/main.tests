@@ -1495,7 +1495,7 @@ fn Trial.send(self, request: Request) -> Reply {
   request.send(if request.agency() is some(agency) { @stewards[Int(agency)] } else { admin() })
 }
 
-// Rule 14, asked of the replies without the model.
+// Rule 13, asked of the replies without the model.
 fn without_moving_arrivals(field: Str, handover: fn() -> Reply) -> Reply {
   path = "/fields/{field}"
   before = [forecast_under(path), findings_under(path)]
@@ -1667,7 +1667,7 @@ fn Hearing.make(edit self, move: Move) {
   expect saved_rows() == @expected.register.rows() and proposal_lines() == @expected.lines()
   expect_lineage_holds()
 
-  // Rule 12, asked of the replies without the model.
+  // Rule 11, asked of the replies without the model.
   is_applied = move is :apply(..) and reply.status() == 200
   if move is not :direct(_) {
     expect views_of("/fields/address") == if is_applied { shown } else { before }
