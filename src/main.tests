@@ -1,44 +1,34 @@
 // These tests run the real server beside an empty database, on a simulated network and clock.
 import json
-import keys { FakeKeys }
 import net
 import sql
 import tasks
 import server/access_test { Customer }
-import server/db { Db, Schema }
+import server/db { Db }
 import server/request_search
-import server/scenarios { Reply, TestClient, anonymous, as_user, kill, start, wait }
+import server/scenarios { Reply, TestClient, anonymous, kill, start, wait }
 import server/test_db
 import ./docket { Call, Docket, Move }
 import ./model
 import ./register { Agency, Register, Request, Step }
-import ./calendar
-
-with scenarios
-
-const admin_token: Str = "the admin's token for tests"
-
-// The test database accepts any client, so its password is empty.
-with Keys, KeyChecks =
-  FakeKeys.with_keys([("DATABASE_URL", "".bytes), ("ADMIN_TOKEN", admin_token.bytes)])
-
-fn with_server(scene: fn()) { test_db.run(main, database.Migrations.steps, scene) }
-
-fn with_token(name: Str, token: Str) -> TestClient {
-  as_user(name).with_header("authorization", "Bearer {token}")
+import ./scenes/helpers/clients { admin, is_conflict, with_key, with_token }
+import ./scenes/helpers/requests {
+  add_account, add_agency, add_field, add_steward, add_transfer, adding, apply, approve, consent,
+  copies_listed, daily, difference, findings_under, forecast, forecast_under, hand_over, impact_of,
+  moving, path_of, proposals_listed, propose, put_copy, put_timing, remove_transfer, side,
+  source_of, status_of, transfers_listed, waiting_for, waiting_on, with_new_token, withdraw,
+  withdraw_consent,
 }
-
-fn admin() -> TestClient { with_token("admin", admin_token) }
-
-fn is_conflict(reply: Reply, code: Str) -> Bool {
-  reply.status() == 409 and reply.text_at("code") == code
+import ./scenes/helpers/saved { everything_saved, expect_lineage_holds, saved_rows }
+import ./scenes/helpers/setups {
+  Stewards, add_late_health, add_loop, add_two_routes, connect, join, join_as_source,
+  join_with_copy, propose_earlier,
 }
+import ./scenes/helpers/writes { Write, expect_a_write_for_each_route, writes }
+
+with main
 
 // ## Agencies
-
-fn add_agency(code: Str) -> Reply {
-  admin().post("/agencies", json.object().put("code", code).put("name", "Agency {code}").finish())
-}
 
 test "each agency has a code of its own" {
   with_server(() => {
@@ -51,31 +41,6 @@ test "each agency has a code of its own" {
 }
 
 // ## Accounts
-
-// Adds that agency's steward, or else a coordinator, and returns the account's id.
-fn add_account(name: Str, agency: Str?) -> Int {
-  named = json.object().put("name", name)
-  body = match agency {
-    some(own) => named.put("role", "steward").put("agency", own)
-    none => named.put("role", "coordinator")
-  }
-
-  admin().post("/accounts", body.finish()).int_at("id")
-}
-
-fn with_new_token(name: Str, id: Int) -> TestClient {
-  with_token(name, admin().post("/accounts/{id}/token", "").text_at("token"))
-}
-
-fn add_steward(agency: Str, name: Str) -> TestClient {
-  with_new_token(name, add_account(name, agency))
-}
-
-// Adds an agency, and returns its steward.
-fn join(agency: Str) -> TestClient {
-  expect add_agency(agency).status() == 201
-  add_steward(agency, agency)
-}
 
 test "only coordinators hand out tokens, and a replaced or revoked token stops working" {
   with_server(() => {
@@ -135,15 +100,13 @@ test "the admin's token can't be revoked or replaced, since it's a setting" {
 }
 
 test "a second token that the admin's account was once given ends with the upgrade" {
-  // These were the tables while that could happen.
-  old_steps = database.Migrations.steps[..9]
   rows: List<Sql> = [
     "update account set token_hash = sha256('the-second-token-of-the-admin') where id = 1",
     "insert into agency values ('tax', 'Tax')",
     "insert into account values (2, 'Mari', 'steward', 'tax', sha256('the-token-of-a-steward'))",
   ]
 
-  test_db.run(main, old_steps, inserts: rows, () => {
+  with_upgrade(:admin_has_no_stored_token, rows, () => {
     expect with_token("Mari", "the-token-of-a-steward").get("/agencies").status() == 200
     expect admin().get("/accounts").status() == 200
     expect with_token("thief", "the-second-token-of-the-admin").get("/agencies").status() == 401
@@ -171,11 +134,6 @@ test "a steward belongs to an agency, and a coordinator to none" {
 }
 
 // ## Fields
-
-fn add_field(steward: TestClient, source: Str, code: Str = "address") -> Reply {
-  body = json.object().put("code", code).put("name", "Business address").put("source", source)
-  steward.post("/fields", body.finish())
-}
 
 test "only an agency's steward or a coordinator registers it as a source, or removes its field" {
   with_server(() => {
@@ -219,20 +177,6 @@ test "an agency may be the source of 10,000 fields, and no more" {
 
 // ## Copies
 
-fn put_copy(steward: TestClient, agency: Str, target: Int = 1440) -> Reply {
-  steward.put(
-    "/fields/address/copies/{agency}",
-    json.object().put("target_minutes", target).finish(),
-  )
-}
-
-// Adds the agency "business" as the source of "address", and returns its steward.
-fn join_as_source() -> TestClient {
-  business = join("business")
-  expect add_field(business, "business").status() == 201
-  business
-}
-
 test "a steward says how fresh their own copy must be, and nobody else's" {
   with_server(() => {
     (business, tax) = (join_as_source(), join("tax"))
@@ -258,28 +202,6 @@ test "a source holds no copy, and stays while it has copies" {
 }
 
 // ## Transfers
-
-fn add_transfer(
-  steward: TestClient,
-  sender: Str,
-  receiver: Str,
-  schedule: [Str] = ["mon 12:00"],
-  duration: Int = 30,
-) -> Reply {
-  body = json.object()
-    .put("sender", sender)
-    .put("receiver", receiver)
-    .put("schedule", schedule.map(due => "{due}"))
-    .put("duration_minutes", duration)
-  steward.post("/fields/address/transfers", body.finish())
-}
-
-// Adds an agency that holds a copy of "address", and returns its steward.
-fn join_with_copy(agency: Str, target: Int = 1440) -> TestClient {
-  steward = join(agency)
-  expect put_copy(steward, agency, target).status() == 200
-  steward
-}
 
 test "only the receiver's steward adds, reschedules and removes a transfer" {
   with_server(() => {
@@ -344,17 +266,6 @@ test "a retry doesn't add a transfer twice, even if a reply is lost" {
 }
 
 // ## Approval
-
-fn approve(agency: Str) -> Reply { admin().put("/fields/address/copies/{agency}/approval", "") }
-fn withdraw(agency: Str) -> Reply { admin().delete("/fields/address/copies/{agency}/approval") }
-fn remove_transfer(id: Int) -> Reply { admin().delete("/fields/address/transfers/{id}") }
-
-// Adds a transfer, approves the copy that it fills, and returns the transfer's id.
-fn connect(sender: Str, receiver: Str, schedule: [Str] = ["mon 12:00"], duration: Int = 30) -> Int {
-  id = add_transfer(admin(), sender, receiver, schedule, duration).int_at("id")
-  expect approve(receiver).status() == 204
-  id
-}
 
 test "a coordinator approves a copy once it traces back, and only then may it be copied" {
   with_server(() => {
@@ -429,18 +340,6 @@ test "a copy isn't approved while its last transfer is removed, or copied while 
 // ## Forecasts
 // A scene begins on Monday 2027-03-01, at 11:00 in Estonia.
 
-fn forecast(corrected_at: Str) -> Reply {
-  admin().get("/fields/address/forecast?corrected_at={corrected_at.percent_encode()}")
-}
-
-// Police get the address from the source on Mondays and Wednesdays, and slowly by way of tax.
-fn add_two_routes() {
-  _ = (join_as_source(), join_with_copy("police", 7300), join_with_copy("tax", 11_000))
-  _ = connect("business", "police", ["mon 12:00", "wed 12:00"], 10)
-  _ = connect("business", "tax", ["tue 02:00"], 30)
-  _ = connect("tax", "police", ["mon 22:00"], 240)
-}
-
 test "a correction waits for each transfer in turn, to the minute" {
   with_server(() => {
     _ = (join_as_source(), join_with_copy("police", 91), join_with_copy("tax", 89))
@@ -478,14 +377,6 @@ test "a forecast shows where a slower route brings the old value back" {
     expect reply.text_at("copies.0.settles_at") == "2027-03-03T12:10:00+02:00"
     expect reply.int_at("copies.1.overwrites.size") == 0
   })
-}
-
-// Each week tax gets the correction, loses it to the police's copy, and hands that back to them.
-fn add_loop() {
-  _ = (join_as_source(), join_with_copy("police"), join_with_copy("tax"))
-  _ = connect("business", "tax", ["mon 10:00"])
-  _ = connect("tax", "police", ["sun 12:00"])
-  _ = connect("police", "tax", ["sat 12:00"])
 }
 
 test "a correction never settles if the old value goes round a loop, or if nothing fills the copy" {
@@ -563,50 +454,6 @@ test "coordinators page through the findings of every field" {
 }
 
 // ## Proposals
-
-data Stewards { tax: TestClient, health: TestClient, police: TestClient }
-
-// Health copies the address from tax a quarter of an hour too early. Police have no copy. Their
-// accounts are 3, 4 and 5.
-fn add_late_health() -> Stewards {
-  _ = join_as_source()
-  (tax, health) = (join_with_copy("tax", 1600), join_with_copy("health", 1700))
-  _ = connect("business", "tax", daily("02:00").map(due => due[..]), 30)
-  _ = connect("tax", "health", daily("02:15").map(due => due[..]), 20)
-  Stewards { tax, health, police: join("police") }
-}
-
-fn daily(time: Str) -> List<Text> { calendar.Weekday.all.map(day => "{day.name} {time}") }
-
-fn timing_of(schedule: [Text], minutes: Int) -> Text {
-  `"schedule":` + json.encode(schedule) + `,"duration_minutes":` + "{minutes}"
-}
-
-fn adding(sender: Str, receiver: Str, schedule: [Text] = daily("03:00")) -> Text {
-  "\{\"sender\":\"{sender}\",\"receiver\":\"{receiver}\",{timing_of(schedule, 10)}}"
-}
-
-fn moving(id: Int, time: Str, minutes: Int) -> Text {
-  "\{\"id\":{id},{timing_of(daily(time), minutes)}}"
-}
-
-// Each list is given as the JSON between its brackets, and is left out if that's empty.
-fn propose(author: TestClient, add: Str = "", reschedule: Str = "", remove: Str = "") -> Reply {
-  var body = `{"title":"A cure"`
-  for (name, entries) in [("add", add), ("reschedule", reschedule), ("remove", remove)] {
-    if not entries.is_empty() { body.add(",\"{name}\":[{entries}]") }
-  }
-
-  author.post("/fields/address/proposals", body + "}")
-}
-
-// The ticket's proposal P, which fills tax before health reads from it.
-fn propose_earlier(author: TestClient) -> Reply {
-  propose(author, reschedule: moving(1, "01:30", 30))
-}
-
-fn path_of(proposal: Reply) -> Text { "/fields/address/proposals/{proposal.int_at("id")}" }
-fn proposals_listed() -> Reply { admin().get("/fields/address/proposals") }
 
 test "anyone may propose and read a change to any transfer, and only its author deletes it" {
   with_server(() => {
@@ -699,12 +546,6 @@ test "an account may have 20 unapplied proposals on a field, even if they come a
   })
 }
 
-fn status_of(proposal: Reply) -> Text { admin().get(path_of(proposal)).text_at("status") }
-
-fn put_timing(id: Int, schedule: [Text], minutes: Int) -> Reply {
-  admin().put("/fields/address/transfers/{id}", "\{{timing_of(schedule, minutes)}}")
-}
-
 test "each kind of change to a field makes its open proposals outdated for good" {
   with_server(() => {
     health = add_late_health().health
@@ -786,27 +627,6 @@ test "a new source outdates a proposal, even if no transfer read from the old on
 
 // ## Previews
 
-// Each takes the path of a field or of a proposal.
-fn forecast_under(path: Str) -> Reply {
-  admin().get("{path}/forecast?corrected_at=2027-01-12T10:00:00Z")
-}
-
-fn findings_under(path: Str) -> Reply {
-  admin().get("{path}/findings?from=2027-01-11T00:00:00Z&weeks=4")
-}
-
-fn impact_of(proposal: Reply) -> Reply {
-  admin().get("{path_of(proposal)}/impact?from=2027-01-11T00:00:00Z&weeks=4")
-}
-
-fn side(delay: Str, meets_target: Bool, overwritten_by: Str = "") -> Text {
-  "\{\"worst_delay_minutes\":{delay},\"meets_target\":{meets_target},\"overwritten_by\":[{overwritten_by}]}"
-}
-
-fn difference(agency: Str, before: Str, after: Str) -> Text {
-  "\{\"agency\":\"{agency}\",\"before\":{before},\"after\":{after}}"
-}
-
 test "a proposal shows its cure, and the field's own forecast stays as it was" {
   with_server(() => {
     Stewards { tax: _, health, police } = add_late_health()
@@ -862,16 +682,6 @@ test "an impact shows a new loop by its transfer's id, and a delay that's still 
 
 // ## Consents
 
-fn consent(caller: TestClient, proposal: Reply, agency: Str) -> Reply {
-  caller.put("{path_of(proposal)}/consents/{agency}", "")
-}
-
-fn withdraw_consent(caller: TestClient, proposal: Reply, agency: Str) -> Reply {
-  caller.delete("{path_of(proposal)}/consents/{agency}")
-}
-
-fn waiting_for(proposal: Reply) -> Text { admin().get(path_of(proposal)).json_at("waiting_for") }
-
 test "a proposal waits for each receiver, whose steward or a coordinator consents" {
   with_server(() => {
     Stewards { tax, health, police } = add_late_health()
@@ -920,12 +730,6 @@ test "a consent lapses with the token that last gave it, and a retry doesn't ren
   })
 }
 
-// Returns the ids in the caller's `GET /proposals`.
-fn waiting_on(caller: TestClient) -> List<Int> {
-  listed = caller.get("/proposals")
-  List.filled_by(listed.int_at("items.size"), at => listed.int_at("items.{at}.id"))
-}
-
 test "a steward finds the proposals that wait for their agency, and a coordinator each open one" {
   with_server(() => {
     Stewards { tax, health, police: _ } = add_late_health()
@@ -955,11 +759,6 @@ test "a steward finds the proposals that wait for their agency, and a coordinato
   })
 }
 
-fn restart_with_admin_token(token: Str) {
-  Keys.put("ADMIN_TOKEN", token)
-  start([])
-}
-
 test "a consent by the admin outlasts a restart, and lapses for good when ADMIN_TOKEN changes" {
   with_server(() => {
     Stewards { tax, health, police: _ } = add_late_health()
@@ -985,12 +784,6 @@ test "a consent by the admin outlasts a restart, and lapses for good when ADMIN_
 }
 
 // ## Applying
-
-fn apply(caller: TestClient, proposal: Reply) -> Reply {
-  caller.post("{path_of(proposal)}/apply", "")
-}
-
-fn transfers_listed() -> Reply { admin().get("/fields/address/transfers") }
 
 test "an agreed proposal takes effect once, and just as it showed" {
   with_server(() => {
@@ -1124,7 +917,7 @@ data Server { process: scenarios.HostProcess, port: net.Port, setting: Text }
 
 // Starts another server on the same database. It exits if the port is taken.
 fn start_server(port: net.Port, setting: Str) -> Server {
-  Keys.put("ADMIN_TOKEN", setting)
+  set_admin_token(setting)
   process = scenarios.start_command("PORT={port}")
   wait(1s)
   Server { process, port, setting }
@@ -1247,12 +1040,6 @@ test "whatever servers start and stop, a consent that any has called lapsed stay
 }
 
 // ## Handovers
-
-fn hand_over(caller: TestClient, agency: Str = "registry", field: Str = "address") -> Reply {
-  caller.put("/fields/{field}/source", json.object().put("agency", agency).finish())
-}
-
-fn source_of(field: Str) -> Text { admin().get("/fields/{field}").text_at("source") }
 
 test "a handover renames the source and its transfers' sender, and moves no arrival" {
   with_server(() => {
@@ -1512,29 +1299,6 @@ fn without_moving_arrivals(field: Str, handover: fn() -> Reply) -> Reply {
   reply
 }
 
-fn saved_rows() -> List<Text> {
-  rows = test_db.rows("""
-    select concat_ws(' ', code, 'from', source) from field
-    union all select concat_ws(' ', field, 'at', agency, target_minutes, is_approved::text) from field_copy
-    union all select concat_ws(' ', field, 'by', id, sender, receiver, array_to_string(schedule, ','), duration_minutes) from transfer
-    """)
-
-  rows.map(row => row[0] else panic("concat_ws gives no null")).sorted()
-}
-
-// Rules 3 and 4, asked of the saved rows without the server or the model.
-fn expect_lineage_holds() {
-  expect test_db.rows("""
-    with recursive traced (field, agency) as (
-      select code, source from field
-      union select t.field, t.receiver from transfer t join traced on (traced.field, traced.agency) = (t.field, t.sender))
-    (select field, agency from field_copy where is_approved union select field, sender from transfer)
-    except select field, agency from traced
-    union select field, receiver from transfer join field on (code, source) = (field, receiver)
-    """)
-    == []
-}
-
 test "every valid change is accepted and saved, and no other is" (steps: [Step; 40]) {
   set_time_limit(120s)
   with_server(() => {
@@ -1785,8 +1549,7 @@ test "a token signs in until it's said to be revoked or replaced, and never afte
         :revoke(id) => (id, caller.delete("/accounts/{id}/token").status() == 204, none)
         :change_setting => {
           setting = "{admin_token} {at}"
-          Keys.put("ADMIN_TOKEN", setting)
-          start([])
+          restart_with_admin_token(setting)
           (1, true, setting)
         }
       }
@@ -1803,88 +1566,6 @@ test "a token signs in until it's said to be revoked or replaced, and never afte
       }
     }
   })
-}
-
-data Write { method: Str, path: Str, body: Str = "\{}", steward_of: Str? = none }
-
-// At least one for each route that writes. Each works after those before it.
-const writes: List<Write> = [
-  Write { method: "POST", path: "/agencies", body: `{"code":"roads","name":"Roads"}` },
-  Write { method: "POST", path: "/accounts", body: `{"name":"Jaan","role":"coordinator"}` },
-  Write { method: "POST", path: "/accounts/2/token" },
-  Write { method: "DELETE", path: "/accounts/2/token" },
-  Write {
-    method: "POST",
-    path: "/fields",
-    body: `{"code":"debt","name":"Debt","source":"tax"}`,
-    steward_of: "tax",
-  },
-  Write { method: "PUT", path: "/fields/debt/source", body: `{"agency":"roads"}` },
-  Write { method: "PUT", path: "/fields/debt/source", body: `{"agency":"tax"}` },
-  Write {
-    method: "PUT",
-    path: "/fields/debt/copies/roads",
-    body: `{"target_minutes":60}`,
-    steward_of: "roads",
-  },
-  Write {
-    method: "POST",
-    path: "/fields/debt/transfers",
-    body: `{"sender":"tax","receiver":"roads","schedule":["mon 12:00"],"duration_minutes":5}`,
-    steward_of: "roads",
-  },
-  Write {
-    method: "PUT",
-    path: "/fields/debt/transfers/1",
-    body: `{"schedule":["tue 12:00"],"duration_minutes":5}`,
-    steward_of: "roads",
-  },
-  Write { method: "PUT", path: "/fields/debt/copies/roads/approval" },
-  Write { method: "DELETE", path: "/fields/debt/copies/roads/approval" },
-  Write {
-    method: "POST",
-    path: "/fields/debt/proposals",
-    body: `{"title":"Stop","remove":[1]}`,
-    steward_of: "tax",
-  },
-  Write { method: "PUT", path: "/fields/debt/proposals/1/consents/roads", steward_of: "roads" },
-  Write { method: "DELETE", path: "/fields/debt/proposals/1/consents/roads", steward_of: "roads" },
-  Write { method: "DELETE", path: "/fields/debt/proposals/1" },
-  Write {
-    method: "POST",
-    path: "/fields/debt/proposals",
-    body: `{"title":"Later","reschedule":[{"id":1,"schedule":["wed 12:00"],"duration_minutes":5}]}`,
-  },
-  Write { method: "PUT", path: "/fields/debt/proposals/2/consents/roads" },
-  Write { method: "POST", path: "/fields/debt/proposals/2/apply" },
-  Write { method: "DELETE", path: "/fields/debt/transfers/1", steward_of: "roads" },
-  Write { method: "DELETE", path: "/fields/debt/copies/roads", steward_of: "roads" },
-  Write { method: "DELETE", path: "/fields/debt", steward_of: "tax" },
-]
-
-fn expect_a_write_for_each_route() {
-  for (method, route) in scenarios.served_routes() {
-    expect method == "GET"
-      or writes.any(write => write.method == method and fits(write.path, route))
-  }
-}
-
-fn fits(path: Str, route: Str) -> Bool {
-  (given, wanted) = (path.split('/').list(), route.split('/').list())
-  given.size == wanted.size
-    and List
-      .filled_by(given.size, at => wanted[at].starts_with(":") or wanted[at] == given[at])
-      .all(fit => fit)
-}
-
-fn everything_saved() -> (List<Text>, List<List<Text?>>) {
-  (
-    saved_rows(),
-    test_db.rows("""
-      select a::text from account a union select g::text from agency g
-      union select p::text from proposal p union select c::text from consent c order by 1
-      """),
-  )
 }
 
 test "no route saves a request that was under way when its token was revoked or replaced" {
@@ -2027,12 +1708,6 @@ test "of two coordinators who revoke each other's tokens at once, one gets 401 a
 
 // ## Retries
 
-fn with_key(client: TestClient, key: Str) -> TestClient {
-  client.with_header("idempotency-key", key)
-}
-
-fn copies_listed() -> Text { admin().get("/fields/address/copies").json_at("items") }
-
 test "a late retry doesn't undo a newer target, or bring a removed copy back" {
   with_server(() => {
     (_, tax) = (join_as_source(), join("tax"))
@@ -2084,7 +1759,7 @@ test "a field from before fields had ids is told from a later one with its code"
     "insert into field values ('address', 'Address', 'tax')",
   ]
 
-  test_db.run(main, database.Migrations.steps[..14], inserts: rows, () => {
+  with_upgrade(:add_field_id, rows, () => {
     retrying = with_key(admin(), "A")
     for _ in 0..2 { expect hand_over(retrying).status() == 200 }
     expect test_db.rows("select code from field where id <> code") == []
