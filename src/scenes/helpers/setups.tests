@@ -37,22 +37,6 @@ pub fn connect(
   id
 }
 
-// Police get the address from the source on Mondays and Wednesdays, and slowly by way of tax.
-pub fn add_two_routes() {
-  _ = (join_as_source(), join_with_copy("police", 7300), join_with_copy("tax", 11_000))
-  _ = connect("business", "police", ["mon 12:00", "wed 12:00"], 10)
-  _ = connect("business", "tax", ["tue 02:00"], 30)
-  _ = connect("tax", "police", ["mon 22:00"], 240)
-}
-
-// Each week tax gets the correction, loses it to the police's copy, and hands that back to them.
-pub fn add_loop() {
-  _ = (join_as_source(), join_with_copy("police"), join_with_copy("tax"))
-  _ = connect("business", "tax", ["mon 10:00"])
-  _ = connect("tax", "police", ["sun 12:00"])
-  _ = connect("police", "tax", ["sat 12:00"])
-}
-
 pub data Stewards { tax: TestClient, health: TestClient, police: TestClient }
 
 // Health copies the address from tax a quarter of an hour too early. Police have no copy. Their
