@@ -1,8 +1,5 @@
 import ./model
-
-fn minute(text: Str) -> Minute {
-  (Time.read(text) else panic("a test's time is valid")).minute
-}
+import ./samples { minute }
 
 fn starts(due: Str, from: Str, until: Str) -> List<Text> {
   schedule = [WeeklyTime.read(due) else panic("a test's schedule is valid")]

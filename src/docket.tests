@@ -1,11 +1,12 @@
-// A plain model of the proposals on the field "address". It's written from the ticket that brought
-// them, and shares no rule with the server. It keeps the whole field that each would leave.
+// A plain model of the proposals on the field "address". It's written from NOTES.md and
+// README.md, and shares no rule with the server. It keeps the whole field that each would leave.
 import json
 import server/row_ids { Id }
 import server/scenarios { Reply, TestClient }
 import ./access { Transfers }
 import ./network { Network }
 import ./register { Agency, Answer, Caller, Nth, Register, Request, Step, Timing }
+import ./scenes/helpers/bodies { rescheduling, transfer_body }
 
 // The sender is given by its place among the source and the copies.
 pub type Entry = add(sender: Nth, receiver: Agency, Timing) | reschedule(Nth, Timing) | remove(Nth)
@@ -137,8 +138,9 @@ fn body_of(entries: [Named]) -> Text {
   for entry in entries {
     match entry {
       :add(sender, receiver, timing) =>
-        add.push(timing.json().put("sender", sender).put("receiver", receiver.name).finish())
-      :reschedule(id, timing) => reschedule.push(timing.json().put("id", id.value).finish())
+        add.push(transfer_body(sender, receiver.name, [timing.due], timing.minutes))
+      :reschedule(id, timing) =>
+        reschedule.push(rescheduling(id.value, [timing.due], timing.minutes))
       :remove(id) => remove.push("{id}")
     }
   }

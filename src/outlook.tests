@@ -1,9 +1,5 @@
-import ./calendar { Time, day, week }
-import ./samples { Line }
-
-fn minute(text: Str) -> Minute {
-  (Time.read(text) else panic("a test's time is valid")).minute
-}
+import ./calendar { day, week }
+import ./samples { Line, minute }
 
 // An old value goes between tax and the police for ever. Tax holds it from Saturday until the
 // source's run lands on Monday, at 10:00 in most weeks and at 11:00 as summer time begins.

@@ -7,6 +7,7 @@ import ./access { Transfers }
 import ./calendar { WeeklyTime }
 import ./copies { FieldCopy }
 import ./network { Network }
+import ./scenes/helpers/bodies { timing_body, transfer_body }
 import ./transfers { Transfer }
 
 pub type Agency = business | police | roads | tax | registry
@@ -94,10 +95,11 @@ pub fn Request.send(self, client: TestClient) -> Reply {
   match @step.change {
     :add_transfer(sender, _, timing) => client.post(
       "{field}/transfers",
-      timing.json().put("sender", sender.name).put("receiver", owner).finish(),
+      transfer_body(sender.name, owner, [timing.due], timing.minutes),
     )
     :remove_transfer(_) => client.delete("{field}/transfers/{@id}")
-    :reschedule(_, timing) => client.put("{field}/transfers/{@id}", timing.json().finish())
+    :reschedule(_, timing) =>
+      client.put("{field}/transfers/{@id}", timing_body([timing.due], timing.minutes))
     :approve(_) => client.put("{field}/copies/{owner}/approval", "")
     :withdraw(_) => client.delete("{field}/copies/{owner}/approval")
     :put_copy(_, target) => client.put(
@@ -116,10 +118,6 @@ pub fn Request.send(self, client: TestClient) -> Reply {
     :remove_field => client.delete(field)
     :hand_over(_) => client.put("{field}/source", json.object().put("agency", owner).finish())
   }
-}
-
-pub fn Timing.json(self) -> json.Writer {
-  json.object().put("schedule", [@due].map(due => "{due}")).put("duration_minutes", @minutes)
 }
 
 fn Timing.schedule(self) -> List<WeeklyTime> { [WeeklyTime.read(@due) else panic("a valid time")] }

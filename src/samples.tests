@@ -1,11 +1,15 @@
-// Fields for tests, written out or generated.
+// Fields and times for tests, written out or generated.
 import server/row_ids { Id }
 import ./access { Transfers }
-import ./calendar { WeeklyTime, day, week }
+import ./calendar { Minute, Time, WeeklyTime, day, week }
 import ./copies { FieldCopy }
 import ./model
 import ./network { Network }
 import ./transfers { Transfer }
+
+pub fn minute(text: Str) -> Minute {
+  (Time.read(text) else panic("a test's time is valid")).minute
+}
 
 // A transfer's sender, receiver, schedule and duration.
 pub type Line = (Str, Str, Str, Int)

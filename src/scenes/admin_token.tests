@@ -1,11 +1,10 @@
 // The setting ADMIN_TOKEN, and what becomes of the admin's consents when it changes.
 import net
-import server/db { Db }
 import server/scenarios { TestClient, kill, start, wait }
-import server/test_db
 import /src/main { admin_token, restart_with_admin_token, set_admin_token, with_server }
 import ./helpers/clients { admin, is_conflict, with_token }
 import ./helpers/requests { apply, consent, path_of, waiting_for }
+import ./helpers/saved { run_sql }
 import ./helpers/setups { Stewards, add_late_health, propose_earlier }
 
 with main
@@ -26,10 +25,7 @@ test "a consent by the admin outlasts a restart, and lapses for good when ADMIN_
 
     // Nor does one count that a server with another setting saves after this one has started.
     _ = consent(admin(), by_admin, "tax")
-    with db.Pool = db.new_pool(), Db = test_db.of_scene() {
-      expect db.execute("update consent set token_hash = sha256('another') where account = 1") == 1
-    }
-
+    expect run_sql("update consent set token_hash = sha256('another') where account = 1") == 1
     expect waiting_for(by_admin) == `["tax"]`
   })
 }
@@ -96,10 +92,7 @@ test "a consent by the admin outlasts the first start that's recorded, if that h
   with_server(() => {
     proposal = propose_earlier(add_late_health().tax)
     _ = consent(admin(), proposal, "tax")
-    with db.Pool = db.new_pool(), Db = test_db.of_scene() {
-      expect db.execute("update admin_setting set number = 0, mark = null") == 1
-    }
-
+    expect run_sql("update admin_setting set number = 0, mark = null") == 1
     for token in [setting, admin_token] { restart_with_admin_token(token) }
     expect waiting_for(proposal) == if setting == admin_token { "[]" } else { `["tax"]` }
   })

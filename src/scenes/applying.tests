@@ -3,13 +3,14 @@ import json
 import tasks
 import server/scenarios { start }
 import /src/main { restart_with_admin_token, with_server }
+import ./helpers/bodies { daily, rescheduling, transfer_body }
 import ./helpers/clients { admin, is_conflict, with_key }
 import ./helpers/requests {
-  add_transfer, adding, apply, consent, daily, difference, findings_under, forecast_under,
-  impact_of, moving, path_of, propose, put_copy, side, status_of, transfers_listed, waiting_for,
-  waiting_on, with_new_token, withdraw_consent,
+  add_transfer, apply, consent, difference, findings_under, forecast_under, impact_of, path_of,
+  propose, put_copy, side, status_of, transfers_listed, waiting_for, waiting_on, with_new_token,
+  withdraw_consent,
 }
-import ./helpers/saved { saved_rows }
+import ./helpers/saved { account_named, saved_rows }
 import ./helpers/setups { Stewards, add_late_health, propose_earlier }
 
 with main
@@ -50,7 +51,7 @@ test "an agreed proposal takes effect once, and just as it showed" {
     }
 
     // It stays as a record, which doesn't count toward the quota.
-    _ = (put_copy(health, "health", 1800), with_new_token("again", 3))
+    _ = (put_copy(health, "health", 1800), with_new_token("again", account_named("tax")))
     expect police.get(path).body == applied.body and waiting_on(admin()) == []
     for _ in 0..20 { expect propose_earlier(health).status() == 201 }
   })
@@ -59,14 +60,14 @@ test "an agreed proposal takes effect once, and just as it showed" {
 test "a copy's only transfer can be replaced, and the new one keeps the id that it was given" {
   with_server(() => {
     health = add_late_health().health
-    (retrying, direct) = (with_key(health, "A"), adding("business", "health"))
+    (retrying, direct) = (with_key(health, "A"), transfer_body("business", "health"))
     proposal = propose(retrying, direct, remove: "2")
     expect proposal.json_at("waiting_for") == `["health"]`
     expect propose(retrying, direct, remove: "2").body == proposal.body
     expect impact_of(proposal).json_at("copies")
       == "[{difference("health", side("2915", false), side("1450", true))}]"
 
-    _ = propose(health, adding("business", "tax"))  // This takes the next id.
+    _ = propose(health, transfer_body("business", "tax"))  // This takes the next id.
     _ = consent(health, proposal, "health")
     applied = apply(with_key(admin(), "B"), proposal)
     expect applied.status() == 200 and apply(with_key(admin(), "B"), proposal).body == applied.body
@@ -101,7 +102,10 @@ test "of two proposals that are applied at once, one takes effect whole" {
   with_server(() => {
     Stewards { tax, health, police: _ } = add_late_health()
     earlier = propose_earlier(health)
-    later = propose(health, reschedule: "{moving(1, "04:00", 30)},{moving(2, "04:45", 20)}")
+    later = propose(
+      health,
+      reschedule: "{rescheduling(1, daily("04:00"), 30)},{rescheduling(2, daily("04:45"), 20)}",
+    )
     _ = (consent(tax, earlier, "tax"), consent(tax, later, "tax"))
 
     // Tax's part isn't made without health's.
@@ -127,7 +131,7 @@ test "a proposal isn't applied by a consent that has lapsed" {
     Stewards { tax, health, police: _ } = add_late_health()
     proposal = propose_earlier(health)
     _ = consent(tax, proposal, "tax")
-    again = with_new_token("again", 3)
+    again = with_new_token("again", account_named("tax"))
     expect waiting_for(proposal) == `["tax"]` and is_conflict(apply(health, proposal), "not_agreed")
 
     _ = consent(admin(), proposal, "tax")

@@ -1,10 +1,12 @@
 // Giving and withdrawing consents, and whom a proposal waits for.
 import /src/main { with_server }
+import ./helpers/bodies { daily, rescheduling, transfer_body }
 import ./helpers/clients { admin, is_conflict, with_key }
 import ./helpers/requests {
-  add_field, add_steward, adding, consent, moving, path_of, propose, put_copy, waiting_for,
-  waiting_on, with_new_token, withdraw_consent,
+  add_field, add_steward, consent, path_of, propose, put_copy, token_path, waiting_for, waiting_on,
+  with_new_token, withdraw_consent,
 }
+import ./helpers/saved { account_named }
 import ./helpers/setups { Stewards, add_late_health, propose_earlier }
 
 with main
@@ -12,7 +14,10 @@ with main
 test "a proposal waits for each receiver, whose steward or a coordinator consents" {
   with_server(() => {
     Stewards { tax, health, police } = add_late_health()
-    both = propose(tax, reschedule: "{moving(1, "04:00", 30)},{moving(2, "04:45", 20)}")
+    both = propose(
+      tax,
+      reschedule: "{rescheduling(1, daily("04:00"), 30)},{rescheduling(2, daily("04:45"), 20)}",
+    )
     expect both.json_at("waiting_for") == `["health","tax"]`
 
     expect consent(health, both, "tax").status() == 403
@@ -44,13 +49,13 @@ test "a consent lapses with the token that last gave it, and a retry doesn't ren
     Stewards { tax, health, police: _ } = add_late_health()
     (proposal, mari) = (propose_earlier(health), add_steward("tax", "Mari"))
     _ = (consent(mari, proposal, "tax"), consent(with_key(tax, "A"), proposal, "tax"))
-    _ = admin().call(ending, "/accounts/6/token", "")
+    _ = admin().call(ending, token_path("Mari"), "")
     expect waiting_for(proposal) == "[]"
 
-    _ = admin().call(ending, "/accounts/3/token", "")
+    _ = admin().call(ending, token_path("tax"), "")
     expect waiting_for(proposal) == `["tax"]`
 
-    again = with_new_token("again", 3)
+    again = with_new_token("again", account_named("tax"))
     expect consent(with_key(again, "A"), proposal, "tax").status() == 204
     expect waiting_for(proposal) == `["tax"]`
     expect consent(again, proposal, "tax").status() == 204 and waiting_for(proposal) == "[]"
@@ -67,9 +72,9 @@ test "a steward finds the proposals that wait for their agency, and a coordinato
     )
     _ = tax.post(
       "/fields/debt/proposals",
-      `{"title":"Fill","add":[` + adding("health", "tax") + "]}",
+      `{"title":"Fill","add":[` + transfer_body("health", "tax") + "]}",
     )
-    _ = propose(tax, adding("business", "health"))
+    _ = propose(tax, transfer_body("business", "health"))
     expect (waiting_on(tax), waiting_on(health), waiting_on(admin())) == ([1, 2], [3], [1, 2, 3])
 
     page = tax.get("/proposals?limit=1")
@@ -78,7 +83,7 @@ test "a steward finds the proposals that wait for their agency, and a coordinato
 
     _ = consent(tax, first, "tax")
     expect waiting_on(tax) == [2] and waiting_on(admin()) == [1, 2, 3]
-    again = with_new_token("again", 3)
+    again = with_new_token("again", account_named("tax"))
     expect waiting_on(again) == [1, 2]
 
     _ = put_copy(health, "health", 1800)

@@ -2,7 +2,7 @@
 import tasks
 import /src/main { with_server }
 import ./helpers/clients { admin, is_conflict }
-import ./helpers/requests { add_transfer, approve, put_copy, remove_transfer, withdraw }
+import ./helpers/requests { add_transfer, approve, put_copy, remove_transfer, withdraw_approval }
 import ./helpers/setups { connect, join, join_as_source, join_with_copy }
 
 with main
@@ -53,7 +53,11 @@ test "a coordinator approves a copy once it traces back, and only then may it be
 
 test "a change to an unknown field's copy says that it's the field that is missing" {
   with_server(() => {
-    for reply in [approve("tax"), withdraw("tax"), admin().delete("/fields/address/copies/tax")] {
+    for reply in [
+      approve("tax"),
+      withdraw_approval("tax"),
+      admin().delete("/fields/address/copies/tax"),
+    ] {
       expect reply.status() == 404 and reply.contains("no field has that code")
     }
   })
@@ -68,12 +72,12 @@ test "nothing can be removed that an approved copy depends on" {
 
     // This would leave two copies that only fill each other.
     expect is_conflict(remove_transfer(from_source), "untraced_copy")
-    expect is_conflict(withdraw("tax"), "unapproved_sender")
+    expect is_conflict(withdraw_approval("tax"), "unapproved_sender")
     expect is_conflict(tax.delete("/fields/address/copies/tax"), "unapproved_sender")
 
     expect remove_transfer(back).status() == 204
     expect police.delete("/fields/address/copies/police").status() == 204
-    expect withdraw("tax").status() == 204
+    expect withdraw_approval("tax").status() == 204
     expect remove_transfer(from_source).status() == 204
     expect tax.get("/fields/address/transfers").int_at("items.size") == 0
   })
@@ -96,7 +100,7 @@ test "a copy isn't approved while its last transfer is removed, or copied while 
 
     _ = connect("business", "tax")
     second = tasks.map_index(2, i => {
-      if i == 0 { withdraw("tax") } else { add_transfer(police, "tax", "police") }
+      if i == 0 { withdraw_approval("tax") } else { add_transfer(police, "tax", "police") }
     })
 
     expect second.count(reply => is_conflict(reply, "unapproved_sender")) == 1

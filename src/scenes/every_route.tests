@@ -1,12 +1,12 @@
 // These tests find the routes by themselves, including any that are added later.
-import json
 import server/access_test { Customer }
 import server/request_search
 import server/scenarios { TestClient }
 import server/test_db
 import /src/main { with_server }
+import ./helpers/bodies { daily, rescheduling, timing_body, transfer_body }
 import ./helpers/clients { admin }
-import ./helpers/requests { add_agency, add_field, adding, hand_over, moving }
+import ./helpers/requests { add_agency, add_field, hand_over }
 import ./helpers/setups { join }
 
 with main
@@ -25,18 +25,13 @@ fn set_up_agency(name: Str) -> Customer {
     expect add_field(of_source, source, source).status() == 201
     expect of_holder.put("/fields/{source}/copies/{holder}", `{"target_minutes":60}`).status()
       == 200
-    body = json.object()
-      .put("sender", source)
-      .put("receiver", holder)
-      .put("duration_minutes", 5)
-      .put("schedule", ["mon 12:00"].map(due => "{due}"))
-      .finish()
+    body = transfer_body(source, holder, ["mon 12:00"], 5)
     for _ in 0..3 {
       expect of_holder.post("/fields/{source}/transfers", body).status() == 201
     }
 
     id = of_holder.post("/fields/{source}/transfers", body).int_at("id")
-    timing = `{"schedule":["tue 12:00"],"duration_minutes":9}`
+    timing = timing_body(["tue 12:00"], 9)
     expect of_holder.put("/fields/{source}/transfers/{id}", timing).status() == 200
     expect admin().put("/fields/{source}/copies/{holder}/approval", "").status() == 204
   }
@@ -102,9 +97,8 @@ fn add_agreed_proposal(
   holder: Str,
 ) -> Text {
   id = author.get("/fields/{source}/transfers").int_at("items.0.id")
-  moves = "{moving(id, "01:00", 5)},{moving(id + 1, "02:00", 5)}"
-  lists =
-    "\"add\":[{adding(source, holder)}],\"reschedule\":[{moves}],\"remove\":[{id + 2},{id + 3}]"
+  moves = "{rescheduling(id, daily("01:00"), 5)},{rescheduling(id + 1, daily("02:00"), 5)}"
+  lists = "\"add\":[{transfer_body(source, holder)}],\"reschedule\":[{moves}],\"remove\":[{id + 2},{id + 3}]"
   made = author.post("/fields/{source}/proposals", "\{\"title\":\"For {holder}\",{lists}}")
   path = "/fields/{source}/proposals/{made.int_at("id")}"
   expect of_holder.put("{path}/consents/{holder}", "").status() == 204

@@ -1,11 +1,9 @@
 // Registering and removing fields.
 import tasks
-import server/db { Db }
-import server/test_db
 import /src/main { with_server }
 import ./helpers/clients { admin, is_conflict }
 import ./helpers/requests { add_field }
-import ./helpers/setups { join }
+import ./helpers/setups { join, leave_room_for_one_field }
 
 with main
 
@@ -37,12 +35,7 @@ test "when two agencies claim a field at once, only one becomes its source" {
 test "an agency may be the source of 10,000 fields, and no more" {
   with_server(() => {
     (business, tax) = (join("business"), join("tax"))
-    with db.Pool = db.new_pool(), Db = test_db.of_scene() {
-      _ = db.execute(
-        "insert into field select 'f' || n, 'A field', 'business' from generate_series(1, 9999) n"
-      )
-    }
-
+    leave_room_for_one_field("business")
     expect add_field(business, "business").status() == 201
     expect is_conflict(add_field(business, "business", "debt"), "over_quota")
     expect add_field(tax, "tax", "debt").status() == 201

@@ -1,17 +1,17 @@
 // Handing a field over to a new source (rule 13).
 import tasks
-import server/db { Db }
 import server/scenarios { kill, start }
-import server/test_db
 import /src/main { with_server }
+import ./helpers/bodies { daily, transfer_body }
 import ./helpers/clients { admin, is_conflict, with_key }
 import ./helpers/requests {
-  add_agency, add_field, add_steward, add_transfer, adding, apply, consent, copies_listed, daily,
-  findings_under, forecast_under, hand_over, path_of, propose, put_copy, source_of, status_of,
-  transfers_listed,
+  add_agency, add_field, add_steward, add_transfer, apply, consent, copies_listed, findings_under,
+  forecast_under, hand_over, path_of, propose, put_copy, source_of, status_of, transfers_listed,
 }
-import ./helpers/saved { everything_saved, saved_rows }
-import ./helpers/setups { add_late_health, join, join_as_source, propose_earlier }
+import ./helpers/saved { everything_saved, run_sql, saved_rows }
+import ./helpers/setups {
+  add_late_health, join, join_as_source, leave_room_for_one_field, propose_earlier,
+}
 
 with main
 
@@ -88,9 +88,7 @@ test "after a handover the field is the new source's, and the old one is like an
     expect is_conflict(put_copy(registry, "registry"), "writes_to_source")
 
     expect put_copy(business, "business", 1500).status() == 200
-    nightly = daily("03:00")
-    expect add_transfer(business, "registry", "business", nightly.map(due => due[..]), 10).status()
-      == 201
+    expect add_transfer(business, "registry", "business", daily("03:00"), 10).status() == 201
     expect forecast_under("/fields/address").text_at("copies.0.settles_at")
       == "2027-01-13T03:10:00+02:00"
   })
@@ -98,7 +96,7 @@ test "after a handover the field is the new source's, and the old one is like an
 
 test "a handover leaves the old source's other fields, and their proposals, as they were" {
   with_server(() => {
-    (tax, filling) = (add_late_health().tax, adding("business", "tax"))
+    (tax, filling) = (add_late_health().tax, transfer_body("business", "tax"))
     _ = (join("registry"), add_field(admin(), "business", "phone"))
     _ = tax.put("/fields/phone/copies/tax", `{"target_minutes":60}`)
     _ = tax.post("/fields/phone/transfers", filling)
@@ -113,7 +111,7 @@ test "a handover leaves the old source's other fields, and their proposals, as t
 test "a handover leaves an applied proposal as written, and outdates an open one for good" {
   with_server(() => {
     (health, _) = (add_late_health().health, join("registry"))
-    direct = propose(health, adding("business", "health"), remove: "2")
+    direct = propose(health, transfer_body("business", "health"), remove: "2")
     _ = consent(health, direct, "health")
     applied = apply(health, direct)
     agreed = propose_earlier(health)
@@ -174,11 +172,8 @@ test "a handover is saved whole or not at all, whatever fails" {
 test "a handover that's only refused once it has written is undone" {
   with_server(() => {
     health = add_late_health().health
-    with db.Pool = db.new_pool(), Db = test_db.of_scene() {
-      expect db.execute("insert into field_copy values ('address', 'police', 60, true)") == 1
-    }
-
-    expect propose(health, adding("business", "police")).status() == 201
+    expect run_sql("insert into field_copy values ('address', 'police', 60, true)") == 1
+    expect propose(health, transfer_body("business", "police")).status() == 201
     _ = add_agency("registry")
     saved = everything_saved()
     expect is_conflict(hand_over(admin()), "untraced_copy") and everything_saved() == saved
@@ -190,12 +185,7 @@ test "a field counts toward its new source's quota, even if others come at once"
   with_server(() => {
     (business, registry) = (join_as_source(), join("registry"))
     for code in ["phone", "spare"] { _ = add_field(business, "business", code) }
-    with db.Pool = db.new_pool(), Db = test_db.of_scene() {
-      _ = db.execute(
-        "insert into field select 'f' || n, 'A field', 'registry' from generate_series(1, 9999) n"
-      )
-    }
-
+    leave_room_for_one_field("registry")
     replies = tasks.map_index(3, i => match (first + i) % 3 {
       0 => hand_over(admin())
       1 => hand_over(admin(), field: "phone")

@@ -1,9 +1,9 @@
 // A proposal's forecast, findings and impact.
 import /src/main { with_server }
+import ./helpers/bodies { daily, rescheduling, transfer_body }
 import ./helpers/clients { is_conflict }
 import ./helpers/requests {
-  adding, difference, findings_under, forecast_under, impact_of, moving, path_of, propose, put_copy,
-  side,
+  difference, findings_under, forecast_under, impact_of, path_of, propose, put_copy, side,
 }
 import ./helpers/setups { Stewards, add_late_health, propose_earlier }
 
@@ -22,7 +22,7 @@ test "a proposal shows its cure, and the field's own forecast stays as it was" {
     expect forecast_under("/fields/address").text_at("copies.0.settles_at")
       == "2027-01-14T02:35:00+02:00"
 
-    too_late = propose(health, reschedule: moving(1, "01:45", 30))
+    too_late = propose(health, reschedule: rescheduling(1, daily("01:45"), 30))
     expect impact_of(too_late).json_at("copies.0.after") == side("2930", false)
 
     // The queries have the field's own defaults and bounds.
@@ -37,7 +37,7 @@ test "a proposal shows its cure, and the field's own forecast stays as it was" {
 test "an impact shows a new loop by its transfer's id, and a delay that's still within its target" {
   with_server(() => {
     tax = add_late_health().tax
-    looping = propose(tax, adding("health", "tax"))
+    looping = propose(tax, transfer_body("health", "tax"))
     expect impact_of(looping).json_at("copies")
       == "["
         + [
@@ -50,7 +50,7 @@ test "an impact shows a new loop by its transfer's id, and a delay that's still 
     expect tax.delete(path_of(looping)).status() == 204
     expect tax.get(path_of(looping)).status() == 404 and impact_of(looping).status() == 404
 
-    slower = propose(tax, reschedule: moving(1, "02:00", 40))
+    slower = propose(tax, reschedule: rescheduling(1, daily("02:00"), 40))
     expect impact_of(slower).json_at("copies")
       == "[{difference("tax", side("1470", true), side("1480", true))}]"
 

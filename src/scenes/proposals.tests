@@ -1,14 +1,13 @@
 // Making and deleting proposals, and what outdates one.
 import tasks
-import server/db { Db }
-import server/test_db
 import /src/main { with_server }
+import ./helpers/bodies { daily, rescheduling, transfer_body }
 import ./helpers/clients { admin, is_conflict }
 import ./helpers/requests {
-  add_field, add_steward, add_transfer, adding, approve, daily, moving, path_of, proposals_listed,
-  propose, put_copy, put_timing, remove_transfer, status_of, withdraw,
+  add_field, add_steward, add_transfer, approve, path_of, proposals_listed, propose, put_copy,
+  put_timing, remove_transfer, status_of, withdraw_approval,
 }
-import ./helpers/saved { saved_rows }
+import ./helpers/saved { account_named, run_sql, saved_rows }
 import ./helpers/setups {
   Stewards, add_late_health, join, join_as_source, join_with_copy, propose_earlier,
 }
@@ -19,11 +18,12 @@ test "anyone may propose and read a change to any transfer, and only its author 
   with_server(() => {
     Stewards { tax, health, police } = add_late_health()
     saved = saved_rows()
-    first = propose(police, adding("business", "health"), moving(1, "01:30", 30), "2")
+    first =
+      propose(police, transfer_body("business", "health"), rescheduling(1, daily("01:30"), 30), "2")
     expect first.status() == 201 and saved_rows() == saved
-    expect (first.text_at("title"), first.int_at("author")) == ("A cure", 5)
-    expect first.json_at("add") == `[{"id":3,` + adding("business", "health")[1..] + "]"
-    expect first.json_at("reschedule") == "[{moving(1, "01:30", 30)}]"
+    expect (first.text_at("title"), first.int_at("author")) == ("A cure", account_named("police"))
+    expect first.json_at("add") == `[{"id":3,` + transfer_body("business", "health")[1..] + "]"
+    expect first.json_at("reschedule") == "[{rescheduling(1, daily("01:30"), 30)}]"
     expect first.json_at("remove") == "[2]" and first.text_at("status") == "open"
     expect tax.get(path_of(first)).body == first.body
 
@@ -47,7 +47,7 @@ test "anyone may propose and read a change to any transfer, and only its author 
 test "a proposal belongs to one field, and goes when that is removed" {
   with_server(() => {
     (business, tax) = (join_as_source(), join_with_copy("tax"))
-    expect propose(tax, adding("business", "tax")).status() == 201
+    expect propose(tax, transfer_body("business", "tax")).status() == 201
     expect tax.get("/fields/debt/proposals").status() == 404
     _ = add_field(tax, "tax", "debt")
     expect tax.get("/fields/debt/proposals").json_at("items") == "[]"
@@ -65,30 +65,34 @@ test "a proposal is judged by its result alone, and one that's refused isn't lis
   with_server(() => {
     health = add_late_health().health
     _ = join_with_copy("roads")
-    move = moving(2, "03:00", 20)
+    move = rescheduling(2, daily("03:00"), 20)
     for refused in [
       propose(health),
       propose(health, reschedule: move, remove: "2"),
       propose(health, reschedule: "{move},{move}"),
       propose(health, remove: "2,2"),
-      propose(health, adding("tax", "tax")),
-      propose(health, adding("tax", "health", [])),
-      propose(health, List.filled(50, adding("tax", "health")).join(","), move),
+      propose(health, transfer_body("tax", "tax")),
+      propose(health, transfer_body("tax", "health", [])),
+      propose(health, List.filled(50, transfer_body("tax", "health")).join(","), move),
       health.post("/fields/address/proposals", `{"title":"","remove":[2]}`),
     ] {
       expect refused.status() == 400
     }
 
     expect propose(health, remove: "999999").status() == 404
-    expect propose(health, reschedule: moving(999_999, "03:00", 20)).status() == 404
+    expect propose(health, reschedule: rescheduling(999_999, daily("03:00"), 20)).status() == 404
     expect is_conflict(propose(health, remove: "2"), "untraced_copy")
-    expect is_conflict(propose(health, adding("health", "tax"), remove: "1"), "untraced_copy")
-    expect is_conflict(propose(health, adding("health", "business")), "writes_to_source")
-    expect is_conflict(propose(health, adding("tax", "police")), "no_copy")
-    expect is_conflict(propose(health, adding("roads", "tax")), "unapproved_sender")
+    expect is_conflict(
+      propose(health, transfer_body("health", "tax"), remove: "1"),
+      "untraced_copy",
+    )
+    expect is_conflict(propose(health, transfer_body("health", "business")), "writes_to_source")
+    expect is_conflict(propose(health, transfer_body("tax", "police")), "no_copy")
+    expect is_conflict(propose(health, transfer_body("roads", "tax")), "unapproved_sender")
     expect proposals_listed().json_at("items") == "[]"
 
-    expect propose(health, List.filled(49, adding("tax", "health")).join(","), remove: "2").status()
+    expect propose(health, List.filled(49, transfer_body("tax", "health")).join(","), remove: "2")
+        .status()
       == 201
   })
 }
@@ -117,7 +121,7 @@ test "each kind of change to a field makes its open proposals outdated for good"
         1 => put_copy(health, "health", 1700)
         2 => put_copy(admin(), "police")
         3 => admin().delete("/fields/address/copies/police")
-        4 => withdraw("health")
+        4 => withdraw_approval("health")
         5 => approve("health")
         6 => add_transfer(health, "business", "health")
         7 => put_timing(2, daily("02:16"), 20)
@@ -142,11 +146,11 @@ test "a write that's refused, changes nothing or is to another field leaves a pr
     proposal = propose_earlier(health)
 
     expect is_conflict(remove_transfer(2), "untraced_copy")
-    expect is_conflict(withdraw("tax"), "unapproved_sender")
+    expect is_conflict(withdraw_approval("tax"), "unapproved_sender")
     for reply in [
       put_copy(health, "health", 1700),
       approve("health"),
-      withdraw("police"),
+      withdraw_approval("police"),
       put_timing(1, daily("02:00"), 30),
       put_timing(1, daily("02:00").reversed(), 30),
       add_field(tax, "tax", "debt"),
@@ -163,10 +167,7 @@ test "a write that's refused, changes nothing or is to another field leaves a pr
 test "a change that's made without this server outdates a proposal too" {
   with_server(() => {
     proposal = propose_earlier(add_late_health().health)
-    with db.Pool = db.new_pool(), Db = test_db.of_scene() {
-      expect db.execute("update transfer set sender = 'business' where id = 2") == 1
-    }
-
+    expect run_sql("update transfer set sender = 'business' where id = 2") == 1
     expect status_of(proposal) == "outdated"
   })
 }
@@ -174,12 +175,9 @@ test "a change that's made without this server outdates a proposal too" {
 test "a new source outdates a proposal, even if no transfer read from the old one" {
   with_server(() => {
     (_, tax, _) = (join_as_source(), join_with_copy("tax"), join("registry"))
-    proposal = propose(tax, adding("business", "tax"))
+    proposal = propose(tax, transfer_body("business", "tax"))
     for (source, status) in [("business", "open"), ("registry", "outdated")] {
-      with db.Pool = db.new_pool(), Db = test_db.of_scene() {
-        expect db.execute("update field set source = {source}") == 1
-      }
-
+      expect run_sql("update field set source = {source}") == 1
       expect status_of(proposal) == status
     }
   })

@@ -4,12 +4,13 @@ import tasks
 import server/scenarios { Reply, kill, start }
 import server/test_db
 import /src/main { with_server, with_upgrade }
+import ./helpers/bodies { timing_body }
 import ./helpers/clients { admin, is_conflict, with_key }
 import ./helpers/requests {
   add_field, add_steward, add_transfer, copies_listed, forecast, hand_over, put_copy, source_of,
-  with_new_token,
+  token_path, with_new_token,
 }
-import ./helpers/saved { everything_saved, saved_rows }
+import ./helpers/saved { account_named, everything_saved, saved_rows }
 import ./helpers/setups { join, join_as_source, join_with_copy }
 import ./helpers/writes { Write, expect_a_write_for_each_route, writes }
 
@@ -89,10 +90,10 @@ test "a field from before fields had ids is told from a later one with its code"
 test "a repeated revocation gets its first 204, and doesn't end a token handed out since" {
   with_server(() => {
     (tax, revoking) = (join("tax"), with_key(admin(), "K"))
-    expect revoking.delete("/accounts/2/token").status() == 204
-    again = with_new_token("again", 2)
+    expect revoking.delete(token_path("tax")).status() == 204
+    again = with_new_token("again", account_named("tax"))
 
-    expect revoking.delete("/accounts/2/token").status() == 204
+    expect revoking.delete(token_path("tax")).status() == 204
     expect tax.get("/agencies").status() == 401 and again.get("/agencies").status() == 200
   })
 }
@@ -180,8 +181,8 @@ test "a copy's key lasts for a day as a transfer's does, through a restart and r
       ("/fields/address/copies/tax", `{"target_minutes":90}`, `{"target_minutes":60}`),
       (
         "/fields/address/transfers/1",
-        `{"schedule":["tue 12:00"],"duration_minutes":90}`,
-        `{"schedule":["tue 12:00"],"duration_minutes":60}`,
+        timing_body(["tue 12:00"], 90),
+        timing_body(["tue 12:00"], 60),
       ),
     )
 

@@ -6,8 +6,8 @@ import server/scenarios { Reply, wait }
 import server/test_db
 import /src/main { admin_token, restart_with_admin_token, with_server, with_upgrade }
 import ./helpers/clients { admin, is_conflict, with_key, with_token }
-import ./helpers/requests { add_account, add_agency, add_field, with_new_token }
-import ./helpers/saved { everything_saved }
+import ./helpers/requests { add_account, add_agency, add_field, token_path, with_new_token }
+import ./helpers/saved { account_named, everything_saved, run_sql }
 import ./helpers/setups { join, join_as_source, join_with_copy }
 import ./helpers/writes { expect_a_write_for_each_route, writes }
 
@@ -17,13 +17,13 @@ test "only coordinators hand out tokens, and a replaced or revoked token stops w
   with_server(() => {
     tax = join("tax")
     expect tax.get("/agencies").status() == 200
-    expect tax.post("/accounts/2/token", "").status() == 403
+    expect tax.post(token_path("tax"), "").status() == 403
     expect tax.post("/accounts", `{"name":"Mari","role":"coordinator"}`).status() == 403
     expect admin().get("/accounts").text_at("items.1.agency") == "tax"
 
-    again = with_token("again", admin().post("/accounts/2/token", "").text_at("token"))
+    again = with_new_token("again", account_named("tax"))
     expect tax.get("/agencies").status() == 401 and again.get("/agencies").status() == 200
-    expect admin().delete("/accounts/2/token").status() == 204
+    expect admin().delete(token_path("tax")).status() == 204
     expect again.get("/agencies").status() == 401
   })
 }
@@ -65,7 +65,7 @@ test "the admin's token can't be revoked or replaced, since it's a setting" {
     expect admin().get("/accounts").int_at("items.size") == 3
 
     // Any other coordinator's can.
-    expect admin().delete("/accounts/3/token").status() == 204
+    expect admin().delete(token_path("Mari")).status() == 204
     expect mari.get("/accounts").status() == 401
   })
 }
@@ -83,10 +83,8 @@ test "a second token that the admin's account was once given ends with the upgra
     expect with_token("thief", "the-second-token-of-the-admin").get("/agencies").status() == 401
 
     // Nor can an older server that's still running give it another.
-    with db.Pool = db.new_pool(), Db = test_db.of_scene() {
-      expect db.execute("update account set token_hash = sha256('another') where id = 1") fails _
-      expect db.execute("update account set token_hash = sha256('another') where id = 2") == 1
-    }
+    expect run_sql("update account set token_hash = sha256('another') where id = 1") fails _
+    expect run_sql("update account set token_hash = sha256('another') where id = 2") == 1
   })
 }
 
@@ -169,8 +167,10 @@ test "no route saves a request that was under way when its token was revoked or 
 // A write's transaction has begun at both of these, but has only checked its token at the second.
 type Stage = beginning | committing
 
-// Holds up each write that has a key for a second, and any write to account 2.
+// Holds up each write that has a key for a second, and any write to account 2, which is the one
+// that `writes` changes.
 fn hold_up_writes(stage: Stage) {
+  // This can't use `run_sql`, since its transaction has to stay open.
   with db.Pool = db.new_pool(), Db = test_db.of_scene() {
     db.transaction_no_retry(tx => {
       if stage is :beginning {
@@ -185,16 +185,14 @@ fn hold_up_writes(stage: Stage) {
 
 // Has each write that saves a key wait for account 2 as it commits.
 fn add_commit_trap() {
-  with db.Pool = db.new_pool(), Db = test_db.of_scene() {
-    _ = db.execute("""
-      create function trap() returns trigger language plpgsql as $$
-      begin perform from account where id = 2 for share; return null; end $$
-      """)
-    _ = db.execute("""
-      create constraint trigger trap after insert on acted_once initially deferred
-      for each row execute function trap()
-      """)
-  }
+  _ = run_sql("""
+    create function trap() returns trigger language plpgsql as $$
+    begin perform from account where id = 2 for share; return null; end $$
+    """)
+  _ = run_sql("""
+    create constraint trigger trap after insert on acted_once initially deferred
+    for each row execute function trap()
+    """)
 }
 
 fn while_held_up<R: Copy + Owned>(
@@ -253,7 +251,7 @@ test "a token's later writes can't keep its revocation waiting" {
       :committing,
       request,
       () => tasks.all(
-        () => admin().delete("/accounts/3/token"),
+        () => admin().delete(token_path("tax")),
         () => after_waiting(200ms, () => add_field(tax, "tax", "debt")),
       ),
     )

@@ -1,9 +1,9 @@
 // Adding, rescheduling and removing transfers.
-import server/db { Db }
-import server/test_db
 import /src/main { with_server }
+import ./helpers/bodies { timing_body }
 import ./helpers/clients { admin, is_conflict }
 import ./helpers/requests { add_transfer }
+import ./helpers/saved { run_sql }
 import ./helpers/setups { join, join_as_source, join_with_copy }
 
 with main
@@ -15,7 +15,7 @@ test "only the receiver's steward adds, reschedules and removes a transfer" {
     id = add_transfer(tax, "business", "tax").int_at("id")
     path = "/fields/address/transfers/{id}"
 
-    timing = `{"schedule":["tue 01:00","fri 23:59"],"duration_minutes":5}`
+    timing = timing_body(["tue 01:00", "fri 23:59"], 5)
     expect business.put(path, timing).status() == 403
     expect tax.put(path, timing).status() == 200
     listed = business.get("/fields/address/transfers")
@@ -49,14 +49,11 @@ test "no transfer writes over the source, whoever asks" {
     }
 
     // The database refuses too, with or without a copy to write to.
-    with db.Pool = db.new_pool(), Db = test_db.of_scene() {
-      expect db.execute("insert into field_copy values ('address', 'business', 60)") fails _
-      expect db.execute(
-        "insert into transfer values (9, 'address', 'tax', 'business', '\{}', 1)"
-      ) fails _
-      expect db.execute("update field set source = 'tax'") fails _
-      expect db.execute("insert into transfer values (9, 'address', 'business', 'tax', '\{}', 1)")
-        == 1
-    }
+    expect run_sql("insert into field_copy values ('address', 'business', 60)") fails _
+    expect run_sql(
+      "insert into transfer values (9, 'address', 'tax', 'business', '\{}', 1)"
+    ) fails _
+    expect run_sql("update field set source = 'tax'") fails _
+    expect run_sql("insert into transfer values (9, 'address', 'business', 'tax', '\{}', 1)") == 1
   })
 }

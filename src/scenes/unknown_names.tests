@@ -3,7 +3,7 @@ import server/scenarios { Reply, anonymous }
 import /src/main { with_server }
 import ./helpers/clients { admin, is_conflict, with_key }
 import ./helpers/requests {
-  apply, consent, copies_listed, path_of, status_of, waiting_for, withdraw,
+  apply, consent, copies_listed, path_of, status_of, waiting_for, withdraw_approval,
 }
 import ./helpers/saved { everything_saved }
 import ./helpers/setups { add_late_health, join, propose_earlier }
@@ -27,7 +27,7 @@ test "a body that says no neither consents nor approves" {
     expect waiting_for(proposal) == `["tax"]` and is_conflict(apply(tax, proposal), "not_agreed")
     expect retrying.put(path, "").status() == 204 and waiting_for(proposal) == "[]"
 
-    _ = withdraw("health")
+    _ = withdraw_approval("health")
     (approval, unapproved) = ("/fields/address/copies/health/approval", copies_listed())
     expect is_unknown_name(admin().put(approval, `{"is_approved": false}`), "is_approved")
     expect copies_listed() == unapproved

@@ -2,8 +2,9 @@
 // sent by the admin, unless they're told otherwise.
 import json
 import server/scenarios { Reply, TestClient }
-import /src/calendar
+import ./bodies { timing_body, transfer_body }
 import ./clients { admin, with_token }
+import ./saved { account_named }
 
 // ## Agencies and accounts
 
@@ -21,6 +22,8 @@ pub fn add_account(name: Str, agency: Str?) -> Int {
 
   admin().post("/accounts", body.finish()).int_at("id")
 }
+
+pub fn token_path(name: Str) -> Text { "/accounts/{account_named(name)}/token" }
 
 pub fn with_new_token(name: Str, id: Int) -> TestClient {
   with_token(name, admin().post("/accounts/{id}/token", "").text_at("token"))
@@ -53,48 +56,33 @@ pub fn put_copy(steward: TestClient, agency: Str, target: Int = 1440) -> Reply {
 }
 
 pub fn approve(agency: Str) -> Reply { admin().put("/fields/address/copies/{agency}/approval", "") }
-pub fn withdraw(agency: Str) -> Reply { admin().delete("/fields/address/copies/{agency}/approval") }
+
+pub fn withdraw_approval(agency: Str) -> Reply {
+  admin().delete("/fields/address/copies/{agency}/approval")
+}
+
 pub fn copies_listed() -> Text { admin().get("/fields/address/copies").json_at("items") }
 
 // ## Transfers
-
-pub fn daily(time: Str) -> List<Text> { calendar.Weekday.all.map(day => "{day.name} {time}") }
-
-fn timing_of(schedule: [Text], minutes: Int) -> Text {
-  `"schedule":` + json.encode(schedule) + `,"duration_minutes":` + "{minutes}"
-}
 
 pub fn add_transfer(
   steward: TestClient,
   sender: Str,
   receiver: Str,
-  schedule: [Str] = ["mon 12:00"],
+  schedule: [Text] = ["mon 12:00"],
   duration: Int = 30,
 ) -> Reply {
-  body = json.object()
-    .put("sender", sender)
-    .put("receiver", receiver)
-    .put("schedule", schedule.map(due => "{due}"))
-    .put("duration_minutes", duration)
-  steward.post("/fields/address/transfers", body.finish())
+  steward.post("/fields/address/transfers", transfer_body(sender, receiver, schedule, duration))
 }
 
 pub fn put_timing(id: Int, schedule: [Text], minutes: Int) -> Reply {
-  admin().put("/fields/address/transfers/{id}", "\{{timing_of(schedule, minutes)}}")
+  admin().put("/fields/address/transfers/{id}", timing_body(schedule, minutes))
 }
 
 pub fn remove_transfer(id: Int) -> Reply { admin().delete("/fields/address/transfers/{id}") }
 pub fn transfers_listed() -> Reply { admin().get("/fields/address/transfers") }
 
 // ## Proposals
-
-pub fn adding(sender: Str, receiver: Str, schedule: [Text] = daily("03:00")) -> Text {
-  "\{\"sender\":\"{sender}\",\"receiver\":\"{receiver}\",{timing_of(schedule, 10)}}"
-}
-
-pub fn moving(id: Int, time: Str, minutes: Int) -> Text {
-  "\{\"id\":{id},{timing_of(daily(time), minutes)}}"
-}
 
 // Each list is given as the JSON between its brackets, and is left out if that's empty.
 pub fn propose(author: TestClient, add: Str = "", reschedule: Str = "", remove: Str = "") -> Reply {
@@ -151,10 +139,12 @@ pub fn impact_of(proposal: Reply) -> Reply {
   admin().get("{path_of(proposal)}/impact?from=2027-01-11T00:00:00Z&weeks=4")
 }
 
+// Returns the JSON that's expected for one side of an impact.
 pub fn side(delay: Str, meets_target: Bool, overwritten_by: Str = "") -> Text {
   "\{\"worst_delay_minutes\":{delay},\"meets_target\":{meets_target},\"overwritten_by\":[{overwritten_by}]}"
 }
 
+// Returns the JSON that's expected for one of an impact's copies.
 pub fn difference(agency: Str, before: Str, after: Str) -> Text {
   "\{\"agency\":\"{agency}\",\"before\":{before},\"after\":{after}}"
 }

@@ -1,6 +1,21 @@
-// Looks at the scene's database directly, and not by way of the server.
+// Reads and writes the scene's database directly, and not by way of the server.
+import sql
+import server/db { Db }
 import server/test_db
 
+// Returns how many rows the statement wrote.
+pub fn run_sql(statement: sql.Statement) -> Int {
+  with db.Pool = db.new_pool(), Db = test_db.of_scene() { db.execute(statement) }
+}
+
+// An agency's first steward has its code as their name.
+pub fn account_named(name: Str) -> Int {
+  [[id]] =
+    test_db.rows("select id from account where name = {name}") else panic("one has that name")
+  id?.to_int() else panic("an id is a number")
+}
+
+// Returns a line for each field, copy and transfer, as `Register.rows` does for the model.
 pub fn saved_rows() -> List<Text> {
   rows = test_db.rows("""
     select concat_ws(' ', code, 'from', source) from field
@@ -11,6 +26,7 @@ pub fn saved_rows() -> List<Text> {
   rows.map(row => row[0] else panic("concat_ws gives no null")).sorted()
 }
 
+// Returns those lines, and the rows of the agencies, accounts, proposals and consents.
 pub fn everything_saved() -> (List<Text>, List<List<Text?>>) {
   (
     saved_rows(),

@@ -1,9 +1,12 @@
 // A request to each route that writes, for the rules that all of them have to keep.
 import server/scenarios
+import ./bodies { rescheduling, timing_body, transfer_body }
 
+// A test that gives it an account of its own uses a steward of that agency, or else a coordinator.
 pub data Write { method: Str, path: Str, body: Str = "\{}", steward_of: Str? = none }
 
-// At least one for each route that writes. Each works after those before it.
+// At least one for each route that writes. Each works after those before it, in a scene that begins
+// with `join("tax")`, whose steward is account 2.
 pub const writes: List<Write> = [
   Write { method: "POST", path: "/agencies", body: `{"code":"roads","name":"Roads"}` },
   Write { method: "POST", path: "/accounts", body: `{"name":"Jaan","role":"coordinator"}` },
@@ -26,13 +29,13 @@ pub const writes: List<Write> = [
   Write {
     method: "POST",
     path: "/fields/debt/transfers",
-    body: `{"sender":"tax","receiver":"roads","schedule":["mon 12:00"],"duration_minutes":5}`,
+    body: transfer_body("tax", "roads", ["mon 12:00"], 5),
     steward_of: "roads",
   },
   Write {
     method: "PUT",
     path: "/fields/debt/transfers/1",
-    body: `{"schedule":["tue 12:00"],"duration_minutes":5}`,
+    body: timing_body(["tue 12:00"], 5),
     steward_of: "roads",
   },
   Write { method: "PUT", path: "/fields/debt/copies/roads/approval" },
@@ -49,7 +52,7 @@ pub const writes: List<Write> = [
   Write {
     method: "POST",
     path: "/fields/debt/proposals",
-    body: `{"title":"Later","reschedule":[{"id":1,"schedule":["wed 12:00"],"duration_minutes":5}]}`,
+    body: `{"title":"Later","reschedule":[` + rescheduling(1, ["wed 12:00"], 5) + "]}",
   },
   Write { method: "PUT", path: "/fields/debt/proposals/2/consents/roads" },
   Write { method: "POST", path: "/fields/debt/proposals/2/apply" },
