@@ -18,7 +18,7 @@ pub type Move =
   | consent(proposal: Recent, agency: Nth, Caller)
   | apply(Recent, Caller)
   | propose(author: Agency, first: Entry, second: Entry?)
-  | withdraw(proposal: Recent, agency: Nth, Caller)
+  | withdraw_consent(proposal: Recent, agency: Nth, Caller)
   | delete(Recent, Caller)
   | replace_token(Agency)
   | direct(Step)
@@ -68,7 +68,7 @@ pub fn Docket.call(self, move: Move) -> Call {
       call.entries.push(@name(first))
       if second is some(entry) { call.entries.push(@name(entry)) }
     }
-    :consent(back, nth, caller) | :withdraw(back, nth, caller) => {
+    :consent(back, nth, caller) | :withdraw_consent(back, nth, caller) => {
       if @recent(back) is some(found) {
         call.proposal = found.id
         if nth < 5 { call.agency = found.needs[nth % found.needs.size] }
@@ -125,7 +125,7 @@ pub fn Call.send(self, client: TestClient) -> Reply {
   match @move {
     :propose(..) => client.post("/fields/address/proposals", body_of(@entries))
     :consent(..) => client.put("{@path()}/consents/{@agency.name}", "")
-    :withdraw(..) => client.delete("{@path()}/consents/{@agency.name}")
+    :withdraw_consent(..) => client.delete("{@path()}/consents/{@agency.name}")
     :apply(..) => client.post("{@path()}/apply", "")
     :delete(..) => client.delete(@path())
     :replace_token(_) => client.post("/accounts/{Int(@agency) + 2}/token", "")
@@ -186,7 +186,7 @@ fn Docket.answer(edit self, call: Call, reply: Reply) -> Answer {
     return (201, "")
   }
 
-  is_about_consent = call.move is :consent(..) | :withdraw(..)
+  is_about_consent = call.move is :consent(..) | :withdraw_consent(..)
   if is_about_consent and call.by is some(own) and own != call.agency { return (403, "") }
 
   at = @proposals.find_where(proposed => proposed.id == call.proposal) else return (404, "")
@@ -198,7 +198,7 @@ fn Docket.answer(edit self, call: Call, reply: Reply) -> Answer {
 
   match call.move {
     :consent(..) => found.givers[call.agency] = call.by
-    :withdraw(..) => _ = found.givers.swap_remove(call.agency)
+    :withdraw_consent(..) => _ = found.givers.swap_remove(call.agency)
     :delete(..) => _ = @proposals.remove(at)
     else => {
       if not found.waiting_for().is_empty() { return (409, "not_agreed") }

@@ -34,7 +34,7 @@ pub type Change =
   | add_transfer(sender: Agency, receiver: Agency, timing: Timing)
   | remove_transfer(Nth)
   | approve(Agency)
-  | withdraw(Agency)
+  | withdraw_approval(Agency)
   | put_copy(Agency, Target)
   | remove_copy(Agency)
   | reschedule(Nth, Timing)
@@ -61,7 +61,7 @@ pub fn Register.request(self, step: Step) -> Request {
   (owner, id) = match step.change {
     :add_transfer(_, agency, _)
       | :approve(agency)
-      | :withdraw(agency)
+      | :withdraw_approval(agency)
       | :put_copy(agency, _)
       | :remove_copy(agency)
       | :add_field(agency)
@@ -101,7 +101,7 @@ pub fn Request.send(self, client: TestClient) -> Reply {
     :reschedule(_, timing) =>
       client.put("{field}/transfers/{@id}", timing_body([timing.due], timing.minutes))
     :approve(_) => client.put("{field}/copies/{owner}/approval", "")
-    :withdraw(_) => client.delete("{field}/copies/{owner}/approval")
+    :withdraw_approval(_) => client.delete("{field}/copies/{owner}/approval")
     :put_copy(_, target) => client.put(
       "{field}/copies/{owner}",
       json.object().put("target_minutes", target.minutes).finish(),
@@ -133,7 +133,7 @@ pub fn Register.agrees(edit self, request: Request, reply: Reply) -> Bool {
 
 fn Register.answer(edit self, request: Request, new_id: Int) -> Answer {
   Step { change, field: name, caller } = request.step
-  if change is :approve(_) | :withdraw(_) | :hand_over(_) and caller is not :coordinator {
+  if change is :approve(_) | :withdraw_approval(_) | :hand_over(_) and caller is not :coordinator {
     return (403, "")
   }
 
@@ -188,7 +188,7 @@ pub fn make(edit field: Network, request: Request, new_id: Int) -> Answer {
       field.transfers.retain(transfer => transfer.receiver != owner)
     }
     :approve(_) => field.copies[place else return (404, "")].is_approved = true
-    :withdraw(_) => field.copies[place else return (404, "")].is_approved = false
+    :withdraw_approval(_) => field.copies[place else return (404, "")].is_approved = false
     :add_transfer(sender, _, timing) => {
       if owner == field.source { return (409, "writes_to_source") }
       if sender.name == owner { return (400, "") }
