@@ -29,8 +29,13 @@ pub fn with_upgrade(upgrade: Upgrade, rows: [Sql], scene: fn()) {
   test_db.run(main, database.Migrations.steps[..upgrade.earlier_steps], inserts: rows, scene)
 }
 
-// Changes the setting for the servers that start from now on.
-pub fn set_admin_token(token: Str) { Keys.put("ADMIN_TOKEN", token) }
+// Changes or unsets ADMIN_TOKEN for the servers that start from now on.
+pub fn set_admin_token(token: Str?) {
+  match token {
+    some(text) => Keys.put("ADMIN_TOKEN", text)
+    none => _ = Keys.known.swap_remove("ADMIN_TOKEN")
+  }
+}
 
 pub fn restart_with_admin_token(token: Str) {
   set_admin_token(token)

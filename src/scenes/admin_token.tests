@@ -9,6 +9,18 @@ import ./helpers/setups { Stewards, add_late_health, propose_earlier }
 
 with main
 
+test "the server only starts with an ADMIN_TOKEN of 16 bytes or more" {
+  with_server(() => {
+    kill()
+    set_admin_token(each(none, some("only 15 letters")))
+    refused = scenarios.start_command("")
+    expect refused.wait_for_exit(1m) == 2 and refused.stderr().contains("ADMIN_TOKEN")
+
+    restart_with_admin_token("a".repeat(16))
+    expect with_token("admin", "a".repeat(16)).get("/accounts").status() == 200
+  })
+}
+
 test "a consent by the admin outlasts a restart, and lapses for good when ADMIN_TOKEN changes" {
   with_server(() => {
     Stewards { tax, health, police: _ } = add_late_health()
@@ -69,6 +81,22 @@ test "a consent that's sent to the old server of a rolling change doesn't come b
     second.stop()
     _ = start_server(9001, admin_token)
     expect apply(at_second, proposal).status() == 200
+  })
+}
+
+test "if a change is called off, the new token's consent stands until the old server restarts" {
+  with_server(() => {
+    tax = add_late_health().tax
+    proposal = propose_earlier(tax)
+    second = start_server(9001, "another token for the admin")
+    expect consent(second.admin(), proposal, "tax").status() == 204
+    second.stop()
+
+    expect waiting_for(proposal) == "[]" and is_conflict(apply(tax, proposal), "old_setting")
+    expect is_conflict(consent(admin(), proposal, "tax"), "old_setting")
+
+    restart_with_admin_token(admin_token)
+    expect waiting_for(proposal) == `["tax"]` and is_conflict(apply(tax, proposal), "not_agreed")
   })
 }
 

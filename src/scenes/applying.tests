@@ -97,6 +97,16 @@ test "an outdated proposal can't be applied, even once the field is as it was" {
   })
 }
 
+test "a proposal that changes nothing still needs consent, and leaves the others open" {
+  with_server(() => {
+    tax = add_late_health().tax
+    first = propose_earlier(tax)
+    same = propose(tax, reschedule: rescheduling(1, daily("02:00"), 30))
+    expect waiting_for(same) == `["tax"]` and consent(tax, same, "tax").status() == 204
+    expect apply(tax, same).text_at("status") == "applied" and status_of(first) == "open"
+  })
+}
+
 test "of two proposals that are applied at once, one takes effect whole" {
   first = each(0, 1)
   with_server(() => {

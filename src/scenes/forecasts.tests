@@ -3,7 +3,7 @@ import server/scenarios { kill, start }
 import /src/main { with_server }
 import ./helpers/clients { admin }
 import ./helpers/requests { add_field, add_steward, forecast, put_copy, remove_transfer }
-import ./helpers/setups { connect, join_as_source, join_with_copy }
+import ./helpers/setups { add_late_health, connect, join_as_source, join_with_copy }
 
 with main
 
@@ -61,6 +61,24 @@ test "a forecast shows where a slower route brings the old value back" {
     expect reply.int_at("copies.0.overwrites.0.new_value.transfer") == 1
     expect reply.text_at("copies.0.settles_at") == "2027-03-03T12:10:00+02:00"
     expect reply.int_at("copies.1.overwrites.size") == 0
+  })
+}
+
+test "two of a transfer's times that the clocks put in one minute are two runs" {
+  with_server(() => {
+    _ = add_late_health()
+    expect connect("business", "tax", ["sun 03:30", "sun 04:30"], 1440) == 3
+
+    merged = forecast("2027-03-28T05:00:00+03:00")
+    expect merged.text_at("copies.1.agency") == "tax"
+    expect merged.int_at("copies.1.overwrites.size") == 1
+    expect merged.int_at("copies.1.overwrites.0.runs") == 2
+    expect merged.text_at("copies.1.overwrites.0.old_value.lands_at") == "2027-03-29T04:30:00+03:00"
+    expect merged.text_at("copies.1.settles_at") == "2027-03-30T02:30:00+03:00"
+
+    apart = forecast("2027-03-21T04:00:00+02:00")
+    expect apart.int_at("copies.1.overwrites.0.runs") == 1
+    expect apart.text_at("copies.1.settles_at") == "2027-03-22T04:30:00+02:00"
   })
 }
 

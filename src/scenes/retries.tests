@@ -11,7 +11,7 @@ import ./helpers/requests {
   token_path, with_new_token,
 }
 import ./helpers/saved { account_named, everything_saved, saved_rows }
-import ./helpers/setups { join, join_as_source, join_with_copy }
+import ./helpers/setups { add_late_health, join, join_as_source, join_with_copy }
 import ./helpers/writes { Write, expect_a_write_for_each_route, writes }
 
 with main
@@ -22,6 +22,15 @@ test "a retry doesn't add a transfer twice, even if a reply is lost" {
     _ = simulate(only: [:lost_reply], () => add_transfer(tax, "business", "tax"))
     expect add_transfer(tax, "business", "tax").status() == 201
     expect tax.get("/fields/address/transfers").int_at("items.size") == 1
+  })
+}
+
+test "only a repeat is marked as already done" {
+  with_server(() => {
+    tax = with_key(add_late_health().tax, "A")
+    (first, again) = (put_copy(tax, "tax", 90), put_copy(tax, "tax", 90))
+    expect first.status() == 200 and not first.contains("x-already-done")
+    expect again.status() == 200 and again.body == first.body and again.contains("x-already-done")
   })
 }
 

@@ -3,7 +3,7 @@ import server/scenarios { Reply, anonymous }
 import /src/main { with_server }
 import ./helpers/clients { admin, is_conflict, with_key }
 import ./helpers/requests {
-  apply, consent, copies_listed, path_of, status_of, waiting_for, withdraw_approval,
+  apply, consent, copies_listed, path_of, put_copy, status_of, waiting_for, withdraw_approval,
 }
 import ./helpers/saved { everything_saved }
 import ./helpers/setups { add_late_health, join, propose_earlier }
@@ -65,6 +65,21 @@ test "a forecast or findings with a misspelled query isn't answered for another 
 
     expect admin().get("/findings?from=2027-01-11T00:00:00Z&weeks=4&limit=1").status() == 200
     expect anonymous().get("/healthz?probe=1").status() == 200
+  })
+}
+
+test "an unknown name is refused after a coordinator's route's 403, and before any other refusal" {
+  with_server(() => {
+    tax = add_late_health().tax
+    (retrying, copies, target) =
+      (with_key(tax, "A"), "/fields/address/copies", `{"target_minutes":91}`)
+    expect put_copy(retrying, "tax", 90).status() == 200
+
+    expect tax.put("{copies}/tax/approval?x=1", "").status() == 403
+    expect is_unknown_name(tax.put("{copies}/health?x=1", target), "x")
+    expect is_unknown_name(tax.get("/fields/nothing?x=1"), "x")
+    expect is_unknown_name(retrying.put("{copies}/tax?x=1", target), "x")
+    expect is_conflict(retrying.put("{copies}/tax", target), "key_reused")
   })
 }
 
