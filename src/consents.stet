@@ -19,7 +19,7 @@ fn give(editor: Editor, edit tx: Tx, field: Code, id: Int, agency: Code) {
   signer = editor.signer(edit tx)
   tx.execute("""
     insert into {own} (proposal, agency, account, token_hash)
-    values ({id}, {agency}, {signer.account}, {signer.token_hash})
+    values ({id}, {agency}, {signer.account}, {signer.fingerprint})
     on conflict (proposal, agency) do update
     set account = excluded.account, token_hash = excluded.token_hash
     """)

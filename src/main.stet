@@ -3,13 +3,12 @@
 // always hold, and README.md says what checks each one.
 
 import cores
-import keys
 import settings
 import system
 import server/config
 import server/db { Db, Tx }
 import server/http
-import ./access { AdminMark, Login, Role }
+import ./access { AdminToken, Login, Role }
 import ./accounts
 import ./agencies
 import ./applying
@@ -67,12 +66,7 @@ fn main() {
   system.private_file_modes()  // so that this machine's other users can't read what it saves
   host = settings.host("HOST") else "127.0.0.1"
   port = settings.port("PORT") else 8080
-  admin_token = Keys.get("ADMIN_TOKEN") else fail config.invalid("ADMIN_TOKEN", "it isn't set")
-  if not keys.has_min_size(admin_token, 16) {
-    fail config.invalid("ADMIN_TOKEN", "it's under 16 bytes, so it could be guessed")
-  }
-
-  admin_mark = AdminMark.of(admin_token)
+  admin_token = AdminToken.from_settings()
 
   // A body has room for a schedule that names every minute of the week.
   http_config = http.Config { max_body: 262_144, staff_role: Int(Role.coordinator) }
@@ -84,15 +78,15 @@ fn main() {
   // handler has checked is still true when it commits.
   var opened = db.open_from_settings(db.all_serializable())
   opened.migrate<database.Migrations>()
-  earlier = with Db = opened {
-    db.transaction(tx => access.record_start(edit tx, admin_mark))
+  start = with Db = opened {
+    db.transaction(tx => access.record_start(edit tx, admin_token.mark))
   }
 
   // Up to four cores serve requests. They share what's created above, and the database's
   // connections. Each has its own copy of anything that's created inside this call
   // (`stet doc SERVICE.cores`).
   cores.each(config.core_count(port), _ => {
-    with Db = opened, settings.Given = settings.give(admin_mark) {
+    with Db = opened, settings.Given = settings.give(admin_token.mark) {
       http.serve(
         host,
         port,
@@ -104,7 +98,7 @@ fn main() {
     }
   }) catch e {
     with Db = opened {
-      db.transaction(tx => access.record_failed_start(edit tx, earlier))
+      db.transaction(tx => access.record_failed_start(edit tx, start))
     }
 
     fail e

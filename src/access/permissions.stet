@@ -2,12 +2,14 @@
 // values, so having one shows that its check has passed.
 part of access
 
+// ## Callers
+
 pub check Coordinator {}
 
 pub Coordinator is verbs.Caller<Login> {
   checks = ["account"]
   fn admit(take by: Staff<Login>, _given: (), edit tx: Tx) -> Coordinator {
-    _ = by.id.current_account(edit tx)
+    _ = by.id.hold_token(edit tx)
     Coordinator {}
   }
 }
@@ -21,18 +23,8 @@ data AccountInPath { id: Int }
 pub TokenKeeper is verbs.Caller<Login> {
   checks = ["account"]
   fn admit(take by: Staff<Login>, given: AccountInPath, edit tx: Tx) -> TokenKeeper {
-    // The lower account comes first, so that two who end each other's tokens don't deadlock.
-    if given.id <= by.id.account { seize_token(edit tx, given.id) }
-    _ = by.id.current_account(edit tx)
-    if given.id > by.id.account { seize_token(edit tx, given.id) }
-
-    if given.id == admin.account {
-      fail error.conflict(
-        "that account's token is a setting, so change ADMIN_TOKEN and restart every server",
-        code: "token_is_setting",
-      )
-    }
-
+    by.id.hold_token_and_seize(edit tx, given.id)
+    check_token_is_stored(given.id)
     TokenKeeper { account: given.id }
   }
 }
@@ -44,10 +36,12 @@ pub check Editor { login: Login, role: Role, pub readonly agency: Text? }
 pub Editor is verbs.Caller<Login> {
   checks = ["account"]
   fn admit(take by: SignedIn<Login>, _given: (), edit tx: Tx) -> Editor {
-    account = by.id.current_account(edit tx)
+    account = by.id.hold_token(edit tx)
     Editor { login: by.id, role: account.role, agency: account.agency }
   }
 }
+
+// ## What an editor may do
 
 // Permission to change one agency's entries.
 pub check Mandate { agency: Text }

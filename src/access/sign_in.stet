@@ -6,20 +6,22 @@ pub type Role = steward | coordinator
 pub Role is Json
 pub Role is Row
 
-// The account that a request signed in to, and by which token. The admin's has no hash.
-pub type Login { account: Int, token_hash: [u8; 32]? }
+// The account that a request signed in to, and by which token.
+pub type Login { account: Int, token: Token }
+
+type Token = admin_setting | stored(hash: [u8; 32])
 
 fn account_id(login: Login) -> Text { "{login.account}" }
 
 data Account is Row { id: Int, role: Role, agency: Text? }
 
-// The admin's token is a setting. Every other is stored, as its hash.
-pub fn sign_in(request: http.SignInRequest, admin_token: keys.Key) -> auth.SignIn<Login> {
-  proof = auth.verify_key("ADMIN_TOKEN", request.bearer(), admin_token) catch e {
+pub fn sign_in(request: http.SignInRequest, admin_token: AdminToken) -> auth.SignIn<Login> {
+  proof = auth.verify_key("ADMIN_TOKEN", request.bearer(), admin_token.key) catch e {
     return auth.key_unavailable(e)
   }
 
   if proof is not none {
+    admin = Login { account: admin_account, token: :admin_setting }
     return auth.by_proof_lookup_with_id(
       proof,
       _ => :found(admin, Int(Role.coordinator)),
@@ -29,6 +31,6 @@ pub fn sign_in(request: http.SignInRequest, admin_token: keys.Key) -> auth.SignI
 
   auth.by_hash_with_id(request.bearer(), hash => {
     owner = Accounts.whole().find_by_token<Account>("token_hash", hash) else return :unknown
-    :found(Login { account: owner.id, token_hash: hash }, Int(owner.role))
+    :found(Login { account: owner.id, token: :stored(hash) }, Int(owner.role))
   }, account_id)
 }

@@ -1,24 +1,25 @@
 // Which consents stand, and what they permit (rule 12 in NOTES.md).
 part of access
 
-pub data Signer { account: Int, token_hash: List<u8> }
+// What a consent records of its giver. The fingerprint goes in the column `token_hash`, and is a
+// stored token's hash or the admin's mark.
+pub data Signer { account: Int, fingerprint: List<u8> }
 
 pub fn Editor.signer(self, edit tx: Tx) -> Signer {
-  Signer {
-    account: @login.account,
-    token_hash: if @login.token_hash is some(hash) {
-      copy hash[..]
-    } else {
-      hold_admin_mark(edit tx).hash
-    },
+  fingerprint = match @login.token {
+    :stored(hash) => copy hash[..]
+    :admin_setting => hold_admin_mark(edit tx).bytes
   }
+
+  Signer { account: @login.account, fingerprint }
 }
 
-// Leaves out those whose token has been revoked or replaced.
+// A consent stands while its fingerprint is the last start's mark, or the hash of an account's
+// token.
 pub fn standing_consents() -> sql.Rows<Consents> {
   Consents.rows()
     .where("""
-      (consent.account = {admin.account} and consent.token_hash in (select setting.mark from {AdminSetting.rows()} setting))
+      (consent.account = {admin_account} and consent.token_hash in (select setting.mark from {AdminSetting.rows()} setting))
       or exists (select 1 from {Accounts.rows()} signer where signer.token_hash = consent.token_hash)
       """)
     .read_only()
@@ -26,10 +27,11 @@ pub fn standing_consents() -> sql.Rows<Consents> {
 
 data Given is Row { agency: Text, account: Int }
 
+// It holds the tokens that gave those consents, so none can lapse until the transaction ends.
 pub fn Editor.find_agreement(self, edit tx: Tx, proposal: Int) -> Agreement {
   given = tx.all<Given>("select * from {standing_consents()} where proposal = {proposal}")
   hold_tokens(edit tx, given.map(consent => consent.account))
-  if given.any(consent => consent.account == admin.account) { _ = hold_admin_mark(edit tx) }
+  if given.any(consent => consent.account == admin_account) { _ = hold_admin_mark(edit tx) }
   Agreement { agencies: given.map(consent => consent.agency) }
 }
 

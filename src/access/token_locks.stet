@@ -4,16 +4,19 @@ part of access
 
 data Seen is Row { account: Account, is_read_only: Bool }
 
-// A token can end between a request's sign-in and its change, so the change's transaction looks
-// again, and holds the token until it commits. A snapshot can't save or lock anything.
-fn Login.current_account(self, edit tx: Tx) -> Account {
-  hash = @token_hash else return row.required(tx.find<Account>(Accounts.rows(), @account))
+// Holds the caller's token until the transaction ends, and returns their account. A token can end
+// between a request's sign-in and its transaction, so this looks again, and fails if it has.
+fn Login.hold_token(self, edit tx: Tx) -> Account {
+  // ADMIN_TOKEN can't end while this server runs, so there's nothing to hold.
+  :stored(hash) = @token else return row.required(tx.find<Account>(Accounts.rows(), @account))
+
   seen = tx.one<Seen>("""
     select *, current_setting('transaction_read_only') = 'on' as is_read_only
     from {Accounts.rows()} where token_hash = {hash}
     """)
     else fail error.new(401, "that token has been revoked or replaced")
 
+  // A snapshot can't save or lock anything.
   if not seen.is_read_only { hold_tokens(edit tx, [@account]) }
   seen.account
 }
@@ -26,6 +29,14 @@ fn hold_tokens(edit tx: Tx, relied_on: [Int]) {
     select pg_advisory_xact_lock_shared(id)::text
     from {Accounts.rows()} where id = any({relied_on}) order by id for share
     """)
+}
+
+// Holds the caller's token, and seizes the one that they want to end. The lower account comes
+// first, so that two who end each other's tokens don't deadlock.
+fn Login.hold_token_and_seize(self, edit tx: Tx, ending: Int) {
+  if ending <= @account { seize_token(edit tx, ending) }
+  _ = @hold_token(edit tx)
+  if ending > @account { seize_token(edit tx, ending) }
 }
 
 // Waits for each transaction that holds the account's token, and keeps later ones waiting.
