@@ -25,6 +25,8 @@ fn apply(editor: Editor, edit tx: Tx, field: Code, id: Int) -> ProposalView {
   author = editor.act_as(proposal.author)
   proposal.check_open()
 
+  // The quotas needn't be checked again. They were when this was proposed, and it wouldn't be open
+  // if the field had changed since.
   agreement = editor.find_agreement(edit tx, id)
   network.change(edit tx, field, (same, changing) => {
     make(edit same, changing, proposal.changes.value, agreement)
@@ -42,24 +44,17 @@ fn make(edit tx: Tx, field: Code, proposed: Changes, agreement: Agreement) {
   claim before access.transfers_to(mandate, _) { agreement.covers(mandate) }
 
   for id in proposed.remove {
-    mandate = agreement.act_for(transfers.receiver_of(edit tx, field, id.value))
-    tx.must_change("delete from {access.transfers_to(mandate, field)} where id = {id}")
+    mandate = agreement.act_for(transfers.ends_of(edit tx, field, id.value).receiver)
+    transfers.delete(edit tx, mandate, field, id.value)
   }
 
   for entry in proposed.reschedule {
-    mandate = agreement.act_for(transfers.receiver_of(edit tx, field, entry.id.value))
-    tx.must_change("""
-      update {access.transfers_to(mandate, field)}
-      set schedule = {entry.schedule}::text[], duration_minutes = {entry.duration_minutes}
-      where id = {entry.id}
-      """)
+    id = entry.id.value
+    mandate = agreement.act_for(transfers.ends_of(edit tx, field, id).receiver)
+    transfers.update(edit tx, mandate, field, id, entry.schedule, entry.duration_minutes)
   }
 
   for new in proposed.add {
-    mandate = agreement.act_for(new.receiver)
-    tx.execute("""
-      insert into {access.transfers_to(mandate, field)} (id, field, sender, receiver, schedule, duration_minutes)
-      values ({new.id}, {field}, {new.sender}, {new.receiver}, {new.schedule}::text[], {new.duration_minutes})
-      """)
+    transfers.insert(edit tx, agreement.act_for(new.receiver), field, new)
   }
 }

@@ -27,8 +27,12 @@ const max_copies_per_field = 1000
 pub data FieldCopy is Json, Row { agency: Code, target_minutes: TargetMinutes, is_approved: Bool }
 pub FieldCopy is row_ids.Searchable { skip agency }  // A reply only repeats it from the path.
 
+pub fn is_held_by(edit tx: Tx, field: Code, agency: Code) -> Bool {
+  tx.one<Text>("select agency from {access.copies(field)} where agency = {agency}") is not none
+}
+
 fn list_copies(_: SignedIn<Login>, edit tx: Tx, field: Code, paging: Paging) -> Page<FieldCopy> {
-  _ = fields.find(edit tx, field)
+  fields.check_exists(edit tx, field)
   tx.page<FieldCopy>(access.copies(field), "agency", paging.page())
 }
 

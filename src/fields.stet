@@ -8,6 +8,7 @@ import server/row
 import server/row_ids { Id }
 import ./access { Coordinator, Editor, Fields, Login }
 import ./agencies
+import ./copies
 import ./inputs { Code, Name, Paging }
 import ./network
 import ./routes { StrictVerbs }
@@ -38,6 +39,8 @@ pub fn find(edit tx: Tx, code: Code) -> Field {
   tx.one<Field>("select * from {access.fields()} where code = {code}")
     else fail error.not_found("no field has that code")
 }
+
+pub fn check_exists(edit tx: Tx, code: Code) { _ = find(edit tx, code) }
 
 fn list_fields(_: SignedIn<Login>, paging: Paging) -> Page<Field> {
   db.page<Field>(access.fields(), "code", paging.page())
@@ -85,8 +88,7 @@ fn hand_over(coordinator: Coordinator, edit tx: Tx, field: Code, new: NewSource)
   agencies.check_exists(edit tx, new.agency)
 
   // Its copy's transfers would write over the source, and dropping them would move arrivals.
-  if tx.one<Text>("select agency from {access.copies(field)} where agency = {new.agency}")
-      is not none {
+  if copies.is_held_by(edit tx, field, new.agency) {
     fail error.conflict("that agency's copy has to be removed first", code: "writes_to_source")
   }
 

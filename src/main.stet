@@ -34,8 +34,10 @@ claim before access.transfers_to_hand_over(_, field) inside network.change {
   is_being_changed(field)
 }
 
+// `network.change` has looked for this field and no other, and has yet to check its lineage.
 spec fn is_being_changed(field: Str) -> Bool {
-  network.check_exists(field: field) returned _
+  fields.check_exists(code: field) returned _
+    and fields.check_exists.calls.size == 1
     and network.source_of never called
     and network.check_lineage never called
 }

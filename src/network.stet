@@ -10,7 +10,7 @@ import ./inputs { Code }
 import ./lineage { Breach, Link }
 import ./spread { Route }
 import ./timetable { Service }
-import ./transfers { Transfer, Usage }
+import ./transfers { Transfer }
 
 pub data Network { field: Text, source: Text, copies: List<FieldCopy>, transfers: List<Transfer> }
 
@@ -75,26 +75,25 @@ pub type Change<R: Any> = pure fn(edit Tx, Code) -> R fails error.Error allowing
 pub fn change<R: Owned>(edit tx: Tx, field: Code, make: Change<R>) -> R {
   // The check passes on this field's source and rows, and they're read once the change has been
   // made.
-  claim before source_of(_, _) { apply returned _ }
+  claim before source_of(_, _) { write_rows returned _ }
   claim before check_lineage(_, checked, source) {
     checked == field
       and (any source_of(_, of) returned found { of == field and found == source })
-      and apply returned _
+      and write_rows returned _
   }
 
-  claim apply.calls.size <= 1
+  claim write_rows.calls.size <= 1
   claim if succeeds { check_lineage returned _ }
 
-  check_exists(edit tx, field)
-  made = apply(edit tx, field, make)
+  fields.check_exists(edit tx, field)
+  made = write_rows(edit tx, field, make)
   source = source_of(edit tx, field)
   check_lineage(edit tx, field, source)
   made
 }
 
 // These are functions so that claims can name them.
-fn check_exists(edit tx: Tx, field: Code) { _ = fields.find(edit tx, field) }
-fn apply<R: Owned>(edit tx: Tx, field: Code, make: Change<R>) -> R { make(edit tx, field) }
+fn write_rows<R: Owned>(edit tx: Tx, field: Code, make: Change<R>) -> R { make(edit tx, field) }
 fn source_of(edit tx: Tx, field: Code) -> Code { fields.find(edit tx, field).source }
 
 fn approved_copies(edit tx: Tx, field: Code) -> List<Text> {
@@ -116,17 +115,19 @@ fn check_lineage(edit tx: Tx, field: Code, source: Code) {
 
   approved = approved_copies(edit tx, field)
   links = links_of(edit tx, field)
-  if lineage.find_breach(source, approved, links) is some(breach) { fail refusal(breach) }
+  refuse_breach(source, approved, links)
 }
 
-// Refuses a field that isn't saved, as a change that left it so would be refused.
-pub fn Network.check(self) {
+// Gives the refusal that `change` would, for copies and transfers that are only in memory, such as
+// those that a proposal would leave.
+pub fn Network.check_lineage(self) {
   approved = @copies.filter(held => held.is_approved).map(held => "{held.agency}")
   links = @transfers.map(transfer => Link { sender: transfer.sender, receiver: transfer.receiver })
-  if lineage.find_breach(@source, approved, links) is some(breach) { fail refusal(breach) }
+  refuse_breach(@source, approved, links)
+}
 
-  weekly_runs = @transfers.sum(transfer => transfer.schedule.size)
-  Usage { transfers: @transfers.size, weekly_runs }.check_quotas()
+fn refuse_breach(source: Str, approved: [Text], links: [Link]) {
+  if lineage.find_breach(source, approved, links) is some(breach) { fail refusal(breach) }
 }
 
 fn refusal(breach: Breach) -> error.Error {

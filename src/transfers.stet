@@ -6,10 +6,12 @@ import server/db { Page, Tx }
 import server/http { Created, SignedIn }
 import server/row
 import server/row_ids { Id }
-import ./access { Editor, Login, Transfers }
+import ./access { Editor, Login, Mandate, Transfers }
 import ./calendar { WeeklyTime }
+import ./copies
 import ./fields
 import ./inputs { Code, Paging }
+import ./lineage { Link }
 import ./network
 import ./routes { StrictVerbs }
 import ./timetable { DurationMinutes }
@@ -37,7 +39,7 @@ pub data Transfer is Json, Row {
 }
 
 fn list_transfers(_: SignedIn<Login>, edit tx: Tx, field: Code, paging: Paging) -> Page<Transfer> {
-  _ = fields.find(edit tx, field)
+  fields.check_exists(edit tx, field)
   tx.page<Transfer>(access.transfers(field), "id", paging.page())
 }
 
@@ -51,14 +53,8 @@ pub data NewTransfer is Json {
 fn add_transfer(editor: Editor, edit tx: Tx, field: Code, new: NewTransfer) -> Created<Transfer> {
   mandate = editor.act_for(new.receiver)
   check_ends(edit tx, field, new)
-  added = network.change(edit tx, field, (same, changing) => {
-    row.required(same.execute_one<Transfer>("""
-      insert into {access.transfers_to(mandate, changing)} (field, sender, receiver, schedule, duration_minutes)
-      values ({field}, {new.sender}, {new.receiver}, {new.schedule}::text[], {new.duration_minutes})
-      returning *
-      """))
-  })
-
+  added = with_new_id(edit tx, new)
+  network.change(edit tx, field, (same, changing) => insert(edit same, mandate, changing, added))
   check_quotas(edit tx, field)
   Created(added)
 }
@@ -66,29 +62,70 @@ fn add_transfer(editor: Editor, edit tx: Tx, field: Code, new: NewTransfer) -> C
 data Timing is Json { schedule: Schedule, duration_minutes: DurationMinutes }
 
 fn reschedule(editor: Editor, edit tx: Tx, field: Code, id: Int, timing: Timing) -> Transfer {
-  mandate = editor.act_for(receiver_of(edit tx, field, id))
-  changed = network.change(edit tx, field, (same, changing) => {
-    row.required(same.execute_one<Transfer>("""
-      update {access.transfers_to(mandate, changing)}
-      set schedule = {timing.schedule}::text[], duration_minutes = {timing.duration_minutes}
-      where id = {id} returning *
-      """))
+  Link { sender, receiver } = ends_of(edit tx, field, id)
+  Timing { schedule, duration_minutes } = timing
+  mandate = editor.act_for(receiver)
+  network.change(edit tx, field, (same, changing) => {
+    update(edit same, mandate, changing, id, schedule, duration_minutes)
   })
 
   check_quotas(edit tx, field)
-  changed
+  Transfer { id: Id<Transfers>(id), sender, receiver, schedule, duration_minutes }
 }
 
 fn remove_transfer(editor: Editor, edit tx: Tx, field: Code, id: Int) {
-  mandate = editor.act_for(receiver_of(edit tx, field, id))
-  network.change(edit tx, field, (same, changing) => {
-    same.must_change("delete from {access.transfers_to(mandate, changing)} where id = {id}")
-  })
+  mandate = editor.act_for(ends_of(edit tx, field, id).receiver)
+  network.change(edit tx, field, (same, changing) => delete(edit same, mandate, changing, id))
 }
 
-pub fn receiver_of(edit tx: Tx, field: Code, id: Int) -> Text {
-  error.found(tx.one<Text>("select receiver from {access.transfers(field)} where id = {id}"))
+// ## Rows
+// The handlers above share these with proposals. Each write has to be inside `network.change`.
+
+pub fn ends_of(edit tx: Tx, field: Code, id: Int) -> Link {
+  error.found(
+    tx.one<Link>("select sender, receiver from {access.transfers(field)} where id = {id}")
+  )
 }
+
+// The id is taken from the table's own sequence, so that no other transfer gets it, however much
+// later this one is inserted.
+pub fn with_new_id(edit tx: Tx, new: NewTransfer) -> Transfer {
+  Transfer {
+    id: row.required(tx.execute_one<Id<Transfers>>("select nextval('transfer_id_seq')")),
+    sender: new.sender,
+    receiver: new.receiver,
+    schedule: new.schedule,
+    duration_minutes: new.duration_minutes,
+  }
+}
+
+pub fn insert(edit tx: Tx, mandate: Mandate, field: Code, new: Transfer) {
+  tx.execute("""
+    insert into {access.transfers_to(mandate, field)} (id, field, sender, receiver, schedule, duration_minutes)
+    values ({new.id}, {field}, {new.sender}, {new.receiver}, {new.schedule}::text[], {new.duration_minutes})
+    """)
+}
+
+pub fn update(
+  edit tx: Tx,
+  mandate: Mandate,
+  field: Code,
+  id: Int,
+  schedule: Schedule,
+  duration_minutes: DurationMinutes,
+) {
+  tx.must_change("""
+    update {access.transfers_to(mandate, field)}
+    set schedule = {schedule}::text[], duration_minutes = {duration_minutes}
+    where id = {id}
+    """)
+}
+
+pub fn delete(edit tx: Tx, mandate: Mandate, field: Code, id: Int) {
+  tx.must_change("delete from {access.transfers_to(mandate, field)} where id = {id}")
+}
+
+// ## Checks
 
 pub fn check_ends(edit tx: Tx, field: Code, new: NewTransfer) {
   source = fields.find(edit tx, field).source
@@ -100,12 +137,12 @@ pub fn check_ends(edit tx: Tx, field: Code, new: NewTransfer) {
 }
 
 fn check_has_copy(edit tx: Tx, field: Code, agency: Code) {
-  if tx.one<Text>("select agency from {access.copies(field)} where agency = {agency}") is none {
+  if not copies.is_held_by(edit tx, field, agency) {
     fail error.conflict("the sender or the receiver has no copy of that field", code: "no_copy")
   }
 }
 
-pub data Usage is Row { transfers: Int, weekly_runs: Int }
+data Usage is Row { transfers: Int, weekly_runs: Int }
 
 fn check_quotas(edit tx: Tx, field: Code) {
   usage = row.required(tx.one<Usage>("""
@@ -116,7 +153,13 @@ fn check_quotas(edit tx: Tx, field: Code) {
   usage.check_quotas()
 }
 
-pub fn Usage.check_quotas(self) {
+// Does the same for a field's transfers that are only proposed.
+pub fn check_quotas_of(proposed: [Transfer]) {
+  weekly_runs = proposed.sum(transfer => transfer.schedule.size)
+  Usage { transfers: proposed.size, weekly_runs }.check_quotas()
+}
+
+fn Usage.check_quotas(self) {
   if @transfers > max_transfers_per_field or @weekly_runs > max_weekly_runs_per_field {
     fail error.conflict(
       "a field may have {max_transfers_per_field} transfers, and {max_weekly_runs_per_field} runs a week",
