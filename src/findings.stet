@@ -1,5 +1,6 @@
 // The targets that can be missed and the values that can be overwritten, whichever minute a
 // correction is made in.
+import error
 import format
 import json { Json }
 import sql { Row }
@@ -7,24 +8,19 @@ import server/db { Page }
 import server/http { SignedIn }
 import server/owned
 import ./access { Coordinator, Login }
-import ./calendar { Time, week }
+import ./calendar { Time }
 import ./forecasts { OverwriteView }
 import ./horizon
 import ./inputs { Code }
 import ./network { Network }
 import ./outlook
+import ./query_times { Period, Span }
 import ./routes { StrictVerbs }
 
 pub fn add_routes(edit router: http.Router<Login>) {
   router.read("GET /findings", list_findings)
   router.read("GET /fields/:field/findings", show_findings)
 }
-
-// Any 53 weeks have both changes of the clocks.
-pub type Weeks = Int where 1 <= it <= 53
-
-// When the corrections might be made.
-pub data Span is http.Query { from: Time? = none, weeks: Weeks = 53 }
 
 pub data Findings is Json {
   field: Text,
@@ -57,26 +53,35 @@ fn list_findings(
   span: Span,
   paging: owned.Wanted<10>,
 ) -> Page<Findings> {
-  from = span.from else calendar.now()
+  period = span.period()
   page = db.snapshot(tx => {
     listed = tx.page<Listed>(access.fields(), "code", paging.page())
     Page { items: listed.items.map(field => network.load(edit tx, field.code)), next: listed.next }
   })
 
   Page {
-    items: page.items.map(found => request.compute(() => examine(found, from, span.weeks))),
+    items: page.items.map(found => request.compute(() => examine(found, period))),
     next: page.next,
   }
 }
 
 fn show_findings(_: SignedIn<Login>, request: http.Request, field: Code, span: Span) -> Findings {
-  from = span.from else calendar.now()
-  found = db.snapshot(tx => network.load(edit tx, field))
-  request.compute(() => examine(found, from, span.weeks))
+  answer(request, span, () => db.snapshot(tx => network.load(edit tx, field)))
 }
 
-pub fn examine(found: Network, from: Time, weeks: Weeks) -> Findings {
-  until = Time { minute: from.minute + weeks * week }
+// Answers for the field that `load` returns, which may be a proposal's result.
+pub fn answer(
+  request: http.Request,
+  span: Span,
+  load: fn() -> Network fails error.Error,
+) -> Findings {
+  period = span.period()
+  found = load()
+  request.compute(() => examine(found, period))
+}
+
+fn examine(found: Network, period: Period) -> Findings {
+  Period { from, until } = period
   var missed_targets = List<MissedTarget>(), overwrites = List<OverwrittenCopy>()
   for at, ahead in outlook.of_copies(found, from.minute, until.minute) {
     held = found.copies[at]

@@ -1,11 +1,13 @@
 import json
+import ./calendar { week }
 import ./model
+import ./query_times { Weeks }
 import ./samples { Choice, DrawnField, DrawnMinute }
 
 const spans: [Weeks; 8] = [1, 1, 2, 4, 13, 14, 30, 53]
 
 fn compare(field: Network, from: Int, weeks: Weeks) {
-  reply = json.encode(examine(field, Time { minute: from }, weeks))
+  reply = json.encode(examine(field, Period.of(Time { minute: from }, weeks)))
   model.check_findings(field, from, weeks, reply)
   model.check_findings_are_shown(reply, minute => {
     json.encode(forecasts.forecast(field, Time { minute }))
@@ -60,7 +62,7 @@ test "a span has the correction in its last minute, and not the one after" {
   field = samples.field_of([("tax", week + 29)], [("source", "tax", "mon 12:00", 30)])
   run_begins = model.change_of_clocks(2027, 10) - 6 * 1440 + 8 * 60
   for (until, worst) in [(run_begins, week + 30), (run_begins + 1, week + 90)] {
-    missed = examine(field, Time { minute: until - week }, 1).missed_targets
+    missed = examine(field, Period.of(Time { minute: until - week }, 1)).missed_targets
     expect missed.map(miss => miss.worst_delay_minutes) == [worst]
   }
 }

@@ -1,4 +1,5 @@
 // When one correction would reach each copy of a field.
+import error
 import json { Json }
 import server/db
 import server/http { SignedIn }
@@ -11,13 +12,12 @@ import ./history { Run }
 import ./inputs { Code }
 import ./network { Network }
 import ./outlook { Outlook }
+import ./query_times { Correction }
 import ./routes { StrictVerbs }
 
 pub fn add_routes(edit router: http.Router<Login>) {
   router.read("GET /fields/:field/forecast", show_forecast)
 }
-
-pub data Correction is http.Query { corrected_at: Time? = none }
 
 pub data Forecast is Json {
   field: Text,
@@ -55,8 +55,17 @@ fn show_forecast(
   field: Code,
   correction: Correction,
 ) -> Forecast {
-  corrected_at = correction.corrected_at else calendar.now()
-  found = db.snapshot(tx => network.load(edit tx, field))
+  answer(request, correction, () => db.snapshot(tx => network.load(edit tx, field)))
+}
+
+// Answers for the field that `load` returns, which may be a proposal's result.
+pub fn answer(
+  request: http.Request,
+  correction: Correction,
+  load: fn() -> Network fails error.Error,
+) -> Forecast {
+  corrected_at = correction.time()
+  found = load()
   request.compute(() => forecast(found, corrected_at))
 }
 

@@ -4,18 +4,19 @@ import server/db
 import server/http { SignedIn }
 import server/row_ids { Id }
 import ./access { Login, Transfers }
-import ./calendar { Time, week }
-import ./findings { Findings, Span, Weeks }
-import ./forecasts { Correction, Forecast }
+import ./calendar { Time }
+import ./findings { Findings }
+import ./forecasts { Forecast }
 import ./inputs { Code }
 import ./network { Network }
 import ./outlook
 import ./proposals
+import ./query_times { Correction, Period, Span }
 import ./routes { StrictVerbs }
 
 pub fn add_routes(edit router: http.Router<Login>) {
-  router.read("GET /fields/:field/proposals/:id/forecast", show_forecast)
-  router.read("GET /fields/:field/proposals/:id/findings", show_findings)
+  router.read("GET /fields/:field/proposals/:id/forecast", preview_forecast)
+  router.read("GET /fields/:field/proposals/:id/findings", preview_findings)
   router.read("GET /fields/:field/proposals/:id/impact", show_impact)
 }
 
@@ -32,28 +33,24 @@ fn load(field: Code, id: Int) -> Preview {
   Preview { after: before.after(proposal.changes.value), before }
 }
 
-fn show_forecast(
+fn preview_forecast(
   _: SignedIn<Login>,
   request: http.Request,
   field: Code,
   id: Int,
   correction: Correction,
 ) -> Forecast {
-  corrected_at = correction.corrected_at else calendar.now()
-  after = load(field, id).after
-  request.compute(() => forecasts.forecast(after, corrected_at))
+  forecasts.answer(request, correction, () => load(field, id).after)
 }
 
-fn show_findings(
+fn preview_findings(
   _: SignedIn<Login>,
   request: http.Request,
   field: Code,
   id: Int,
   span: Span,
 ) -> Findings {
-  from = span.from else calendar.now()
-  after = load(field, id).after
-  request.compute(() => findings.examine(after, from, span.weeks))
+  findings.answer(request, span, () => load(field, id).after)
 }
 
 data Impact is Json { field: Text, from: Time, until: Time, copies: List<CopyImpact> }
@@ -70,14 +67,13 @@ fn show_impact(
   id: Int,
   span: Span,
 ) -> Impact {
-  from = span.from else calendar.now()
+  period = span.period()
   preview = load(field, id)
-  request.compute(() => impact(preview, from, span.weeks))
+  request.compute(() => impact(preview, period))
 }
 
-fn impact(preview: Preview, from: Time, weeks: Weeks) -> Impact {
-  until = Time { minute: from.minute + weeks * week }
-  (before, after) = (sides(preview.before, from, until), sides(preview.after, from, until))
+fn impact(preview: Preview, period: Period) -> Impact {
+  (before, after) = (sides(preview.before, period), sides(preview.after, period))
 
   var copies = List<CopyImpact>()
   for at, held in preview.before.copies {
@@ -86,12 +82,12 @@ fn impact(preview: Preview, from: Time, weeks: Weeks) -> Impact {
     }
   }
 
-  Impact { field: preview.before.field, from, until, copies }
+  Impact { field: preview.before.field, from: period.from, until: period.until, copies }
 }
 
 // Returns a Side for each of the field's copies.
-fn sides(found: Network, from: Time, until: Time) -> List<Side> {
-  outlook.of_copies(found, from.minute, until.minute).map(ahead => Side {
+fn sides(found: Network, period: Period) -> List<Side> {
+  outlook.of_copies(found, period.from.minute, period.until.minute).map(ahead => Side {
     worst_delay_minutes: ahead.delay_minutes(),
     meets_target: ahead.meets_target,
     overwritten_by: ahead.overwrites.map((at, _) => found.transfers[at].id).sorted(),

@@ -14,6 +14,7 @@ test "the impact lists the copies that differ in the model, and no other" (
   _ = after.transfers.remove(2)
   after.transfers[5] = other.field().transfers[6]
 
-  reply = json.encode(impact(Preview { before, after }, Time { minute: from.minute() }, 2))
+  reply =
+    json.encode(impact(Preview { before, after }, Period.of(Time { minute: from.minute() }, 2)))
   model.check_impact(before, after, from.minute(), 2, reply)
 }
