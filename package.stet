@@ -10,4 +10,5 @@ limits src/main.stet
   nobody may use db.unchecked
 
   // Every route is added by way of the file that refuses what it doesn't take.
-  only src/routes may use verbs.Verbs.read, verbs.Verbs.query, verbs.Verbs.change
+  only src/strict_verbs may use verbs.Verbs.read, verbs.Verbs.query, verbs.Verbs.change
+  only src/strict_verbs may use http.Request.any_sent

@@ -9,7 +9,7 @@ import server/row
 import ./access { Coordinator, Login, Role, TokenKeeper }
 import ./agencies
 import ./inputs { Code, Name, Paging }
-import ./routes { StrictVerbs }
+import ./strict_verbs { StrictVerbs }
 
 pub fn add_routes(edit router: http.Router<Login>) {
   router.read("GET /accounts", list_accounts)

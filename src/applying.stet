@@ -6,7 +6,7 @@ import ./changes { Changes }
 import ./inputs { Code }
 import ./network
 import ./proposals { ProposalView }
-import ./routes { StrictVerbs }
+import ./strict_verbs { StrictVerbs }
 import ./transfers
 
 pub fn add_routes(edit router: http.Router<Login>) {

@@ -5,7 +5,7 @@ import server/http
 import ./access { Editor, Login }
 import ./inputs { Code }
 import ./proposals
-import ./routes { StrictVerbs }
+import ./strict_verbs { StrictVerbs }
 
 pub fn add_routes(edit router: http.Router<Login>) {
   router.change("PUT /fields/:field/proposals/:id/consents/:agency", give)

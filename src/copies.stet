@@ -12,7 +12,7 @@ import ./fields
 import ./inputs { Code, Paging }
 import ./network
 import ./outlook { TargetMinutes }
-import ./routes { StrictVerbs }
+import ./strict_verbs { StrictVerbs }
 
 pub fn add_routes(edit router: http.Router<Login>) {
   router.query("GET /fields/:field/copies", list_copies)

@@ -11,7 +11,7 @@ import ./agencies
 import ./copies
 import ./inputs { Code, Name, Paging }
 import ./network
-import ./routes { StrictVerbs }
+import ./strict_verbs { StrictVerbs }
 
 pub fn add_routes(edit router: http.Router<Login>) {
   router.read("GET /fields", list_fields)
@@ -23,11 +23,14 @@ pub fn add_routes(edit router: http.Router<Login>) {
 
 const max_fields_per_source = 10_000
 
+// Replies leave a field's id out, and Json can only skip what has a default to read it back with.
+// No Field is read from JSON, and a row always has its own id, so none ever gets this one.
+const unused_id = Id<Fields>("")
+
 // A removed field's code can be registered again, so a reply that's kept for a retry goes by its
 // id.
 pub data Field is Row, row_ids.Searchable {
-  // Skipping it needs a default, though no Field is read from JSON.
-  id: Id<Fields> = Id<Fields>(""),
+  id: Id<Fields> = unused_id,
   code: Code,
   name: Text,
   source: Code,

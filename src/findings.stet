@@ -15,7 +15,7 @@ import ./inputs { Code }
 import ./network { Network }
 import ./outlook
 import ./query_times { Period, Span }
-import ./routes { StrictVerbs }
+import ./strict_verbs { StrictVerbs }
 
 pub fn add_routes(edit router: http.Router<Login>) {
   router.read("GET /findings", list_findings)

@@ -13,7 +13,7 @@ import ./inputs { Code }
 import ./network { Network }
 import ./outlook { Outlook }
 import ./query_times { Correction }
-import ./routes { StrictVerbs }
+import ./strict_verbs { StrictVerbs }
 
 pub fn add_routes(edit router: http.Router<Login>) {
   router.read("GET /fields/:field/forecast", show_forecast)

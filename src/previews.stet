@@ -12,7 +12,7 @@ import ./network { Network }
 import ./outlook
 import ./proposals
 import ./query_times { Correction, Period, Span }
-import ./routes { StrictVerbs }
+import ./strict_verbs { StrictVerbs }
 
 pub fn add_routes(edit router: http.Router<Login>) {
   router.read("GET /fields/:field/proposals/:id/forecast", preview_forecast)

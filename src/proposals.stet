@@ -12,7 +12,7 @@ import ./changes { Changes, Rescheduling }
 import ./fields
 import ./inputs { Code, Paging }
 import ./network
-import ./routes { StrictVerbs }
+import ./strict_verbs { StrictVerbs }
 import ./transfers { NewTransfer }
 
 pub fn add_routes(edit router: http.Router<Login>) {

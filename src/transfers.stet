@@ -13,7 +13,7 @@ import ./fields
 import ./inputs { Code, Paging }
 import ./lineage { Link }
 import ./network
-import ./routes { StrictVerbs }
+import ./strict_verbs { StrictVerbs }
 import ./timetable { DurationMinutes }
 
 pub fn add_routes(edit router: http.Router<Login>) {

@@ -1,5 +1,13 @@
-// The library's verbs ignore a name in a query, or a whole body, that a handler doesn't read. These
-// refuse it. They learn what a route takes from its handler's parameters.
+// A router's `read`, `query` and `change`, made strict (rule 14 in NOTES.md). The library's own
+// ignore a name in a query, or a whole body, that a handler doesn't read. These refuse it.
+//
+// No route lists what it takes, since its handler's parameters already say that:
+// 1. `HasQueryNames` gives the names that one parameter's type reads from the query.
+// 2. `taken_by` adds those up for all of a handler's inputs as the program is built, and notes
+//    whether one of them is the body.
+// 3. `Strict` wraps the handler's caller, and refuses whatever else was sent. It's a caller because
+//    the library checks that first, before it looks at an idempotency key or runs the handler.
+// 4. Each verb gives the library a handler that takes a `Strict`, and unwraps it for the real one.
 import error
 import format
 import json { Json }
@@ -14,17 +22,19 @@ import server/verbs { Caller, Outcome, Route }
 
 // ## What a route takes
 
-pub trait Named { const in_query: List<Str> = [] }
+// A query record has its fields' names, and any other input has none.
+pub trait HasQueryNames { const in_query: List<Str> = [] }
 
-every http.Query is Named {
+every http.Query is HasQueryNames {
   in_query = format.names_of<Self, http.InQuery>()
 }
 
-every other type is Named {}
+every other type is HasQueryNames {}
 
 data Taken { in_query: List<Str> = [], has_body: Bool = false }
 
-const taken_by<A: record of Input + Named>: Taken = {
+// A is a record with a field for each of a handler's inputs, and the loop visits their types.
+const taken_by<A: record of Input + HasQueryNames>: Taken = {
   var taken = Taken {}
   for part<F> in A {
     taken.in_query.extend(F.in_query)
@@ -45,7 +55,9 @@ fn Taken.refuse_the_rest(self, request: http.Request) {
     }
   }
 
-  // A body that the handler reads has its names checked by the library.
+  // A body that the handler reads has its names checked by the library. Any other can only be seen
+  // through `any_sent`, an opt-out that lets code read what its route hasn't declared. That's safe
+  // here, since the body is only tested for being empty, and nothing in it reaches the handler.
   sent = request.any_sent()
   if not @has_body and not sent.body().is_empty() { _ = sent.json_strict<EmptyObject>() }
 }
@@ -53,7 +65,7 @@ fn Taken.refuse_the_rest(self, request: http.Request) {
 // The caller W, who has sent nothing but the inputs A.
 pub type Strict<W, A> { caller: W }
 
-pub Strict<W: Caller<C>, A: record of Input + Named> is Caller {
+pub Strict<W: Caller<C>, A: record of Input + HasQueryNames> is Caller {
   checks = W.checks
   role = W.role
   may_write = W.may_write
@@ -78,7 +90,7 @@ pub Strict<W: Caller<C>, A: record of Input + Named> is Caller {
 pub trait StrictVerbs: verbs.Verbs {}
 pub http.Router<C: Copy + Owned> is StrictVerbs
 
-pub inline fn StrictVerbs.read<W: Caller<Self.Id>, A: record of Input + Named, R: Reply>(
+pub inline fn StrictVerbs.read<W: Caller<Self.Id>, A: record of Input + HasQueryNames, R: Reply>(
   edit self,
   route: Route<http.Reads, Self.Id, Strict<W, A>, A, R>,
   handler: exposed fn(W, ..A) -> R fails error.Error allowing serving.Traceless and marks.InRead,
@@ -92,7 +104,7 @@ pub inline fn StrictVerbs.read<W: Caller<Self.Id>, A: record of Input + Named, R
   )
 }
 
-pub inline fn StrictVerbs.query<W: Caller<Self.Id>, A: record of Input + Named, R: Reply>(
+pub inline fn StrictVerbs.query<W: Caller<Self.Id>, A: record of Input + HasQueryNames, R: Reply>(
   edit self,
   route: Route<http.Reads, Self.Id, Strict<W, A>, A, R>,
   handler: readonly fn(W, edit Tx, ..A) -> R fails error.Error allowing serving.Reads,
@@ -104,7 +116,7 @@ pub inline fn StrictVerbs.query<W: Caller<Self.Id>, A: record of Input + Named, 
   })
 }
 
-pub inline fn StrictVerbs.change<W: Caller<Self.Id>, A: record of Input + Named, R: Searchable + Outcome of db.Recorded>(
+pub inline fn StrictVerbs.change<W: Caller<Self.Id>, A: record of Input + HasQueryNames, R: Searchable + Outcome of db.Recorded>(
   edit self,
   route: Route<http.Writes, Self.Id, Strict<W, A>, A, R>,
   handler: pure fn(W, edit Tx, ..A) -> R fails error.Error allowing marks.InTx,
