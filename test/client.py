@@ -1,4 +1,4 @@
-"""Starts the built server for a script, and calls it."""
+"""Starts the built server for a script, and calls it and its database."""
 import http.client
 import json
 import os
@@ -7,6 +7,7 @@ import subprocess
 import time
 
 TOKEN = secrets.token_hex(16)
+PSQL = ["psql", "-XAtq", os.environ["DATABASE_URL"]]
 
 
 def send(method, path, body=None, key=None, token=TOKEN):
@@ -25,6 +26,18 @@ def call(method, path, body=None, status=200, key=None, token=TOKEN):
     answered, text = send(method, path, body, key, token)
     assert status in (answered, None), (method, path, answered, text[:300])
     return json.loads(text) if text else None
+
+
+def timed(method, path, *rest, **options):
+    """Makes the call, and prints how long it took."""
+    began = time.monotonic()
+    reply = call(method, path, *rest, **options)
+    print(f"{time.monotonic() - began:.2f} s: {method} {path}")
+    return reply
+
+
+def run_sql(statements):
+    return subprocess.check_output(PSQL + ["-c", statements], text=True)
 
 
 def wait_for_server():

@@ -3,33 +3,29 @@
 from concurrent.futures import ThreadPoolExecutor
 
 from client import call, run, send
+from register import FIELD, TOKEN_ENDINGS, add_account, add_agencies, add_field, new_token
 
-COPIES = "/fields/address/copies"
-
-
-def new_token(account):
-    return call("POST", f"/accounts/{account}/token", status=201)["token"]
+TAX_COPY = f"{FIELD}/copies/tax"
 
 
 def target():
-    return call("GET", COPIES)["items"][0]["target_minutes"]
+    return call("GET", f"{FIELD}/copies")["items"][0]["target_minutes"]
 
 
 def check():
-    for code in ["business", "tax"]:
-        call("POST", "/agencies", {"code": code, "name": code}, 201)
-    call("POST", "/fields", {"code": "address", "name": "Address", "source": "business"}, 201)
-    call("PUT", f"{COPIES}/tax", {"target_minutes": 1600})
-    account = call("POST", "/accounts", {"name": "Mari", "role": "steward", "agency": "tax"}, 201)["id"]
+    add_agencies("business", "tax")
+    add_field("business")
+    call("PUT", TAX_COPY, {"target_minutes": 1600})
+    account = add_account("tax")
 
     with ThreadPoolExecutor() as pool:
-        for method, status in [("DELETE", 204), ("POST", 201)] * 500:
+        for end_token in TOKEN_ENDINGS * 500:
             old, token = target(), new_token(account)
-            writing = pool.submit(send, "PUT", f"{COPIES}/tax", {"target_minutes": old + 1}, token=token)
-            call(method, f"/accounts/{account}/token", status=status)
+            writing = pool.submit(send, "PUT", TAX_COPY, {"target_minutes": old + 1}, token=token)
+            end_token(account)
             seen = target()
             answered, _ = writing.result()
-            assert (answered, seen) in [(200, old + 1), (401, old)], (method, answered, old, seen)
+            assert (answered, seen) in [(200, old + 1), (401, old)], (end_token.__name__, answered, old, seen)
             assert target() == seen
 
 

@@ -3,15 +3,20 @@
 
 A lock on the transfers holds the write up after it has read its token and any consents.
 """
-import os
+import itertools
 import subprocess
 import time
 from concurrent.futures import ThreadPoolExecutor
 
-from client import call, run
+from client import PSQL, call, run, run_sql
+from register import FIELD, TOKEN_ENDINGS, add_account, add_agencies, add_field, new_token, timing
 
-FIELD = "/fields/address"
-PSQL = ["psql", "-XAtq", os.environ["DATABASE_URL"]]
+DURATIONS = itertools.count(1)
+
+
+def new_timing():
+    """No two have the same duration, so each write that's saved shows in the list of transfers."""
+    return timing([12 * 60], next(DURATIONS))
 
 
 def wait_until_blocked(requests):
@@ -19,13 +24,15 @@ def wait_until_blocked(requests):
     query = "select count(*) from pg_stat_activity where datname = current_database() and wait_event_type = 'Lock'"
     for _ in range(200):
         answered = sum(request.done() for request in requests)
-        if answered + int(subprocess.check_output(PSQL + ["-c", query])) == len(requests):
+        if answered + int(run_sql(query)) == len(requests):
             return
         time.sleep(0.05)
     raise SystemExit("the requests neither ended nor waited")
 
 
 def race(write, end):
+    """Calls `end` while `write` is held up, and returns the write's reply."""
+
     def end_and_look():
         end()
         return call("GET", f"{FIELD}/transfers")
@@ -44,54 +51,57 @@ def race(write, end):
     return writing.result()
 
 
-def race_proposal(accounts, duration, end):
-    signer, author = [call("POST", f"/accounts/{id}/token", status=201)["token"] for id in accounts]
-    entry = {"id": 1, "schedule": ["mon 12:00"], "duration_minutes": duration}
-    proposal = call("POST", f"{FIELD}/proposals", {"title": "Slower", "reschedule": [entry]}, 201, token=author)
+def race_proposal(signer, author, end):
+    """Races applying a proposal that tax has consented to. `end` is given the proposal's path."""
+    of_signer, of_author = new_token(signer), new_token(author)
+    body = {"title": "Slower", "reschedule": [{"id": 1, **new_timing()}]}
+    proposal = call("POST", f"{FIELD}/proposals", body, 201, token=of_author)
     path = f"{FIELD}/proposals/{proposal['id']}"
-    call("PUT", f"{path}/consents/tax", status=204, token=signer)
-    return race(lambda: call("POST", f"{path}/apply", status=None, token=author), lambda: end(path))
+    call("PUT", f"{path}/consents/tax", status=204, token=of_signer)
+    return race(lambda: call("POST", f"{path}/apply", status=None, token=of_author), lambda: end(path))
 
 
-def race_handover(agency, method, status):
-    account = call("POST", "/accounts", {"name": "Jaan", "role": "coordinator"}, 201)
-    path = f"/accounts/{account['id']}/token"
-    token = call("POST", path, status=201)["token"]
-    return race(
-        lambda: call("PUT", f"{FIELD}/source", {"agency": agency}, token=token),
-        lambda: call(method, path, status=status),
-    )
+def race_own_token(account, end_token, path, body):
+    """Races a PUT, which has to get 200, against the end of the token that sent it."""
+    token = new_token(account)
+    return race(lambda: call("PUT", path, body, token=token), lambda: end_token(account))
+
+
+def check_ending_waits_for_proposal():
+    signer, author = add_account("tax"), add_account("tax")
+    for account, end_token in itertools.product([signer, author], TOKEN_ENDINGS):
+        assert race_proposal(signer, author, lambda _: end_token(account))["status"] == "applied"
+
+
+def check_withdrawal_stops_proposal():
+    def withdraw_consent(path):
+        call("DELETE", f"{path}/consents/tax", status=204)
+
+    assert race_proposal(add_account("tax"), add_account("tax"), withdraw_consent)["code"] == "not_agreed"
+
+
+def check_ending_waits_for_handover():
+    for agency, end_token in zip(["registry", "business"], TOKEN_ENDINGS):
+        field = race_own_token(add_account(), end_token, f"{FIELD}/source", {"agency": agency})
+        assert field["source"] == agency
+
+
+def check_ending_waits_for_rescheduling():
+    steward = add_account("tax")
+    for end_token in TOKEN_ENDINGS:
+        race_own_token(steward, end_token, f"{FIELD}/transfers/1", new_timing())
 
 
 def check():
-    for code in ["business", "tax", "registry"]:
-        call("POST", "/agencies", {"code": code, "name": code}, 201)
-    call("POST", "/fields", {"code": "address", "name": "Address", "source": "business"}, 201)
+    add_agencies("business", "tax", "registry")
+    add_field("business")
     call("PUT", f"{FIELD}/copies/tax", {"target_minutes": 60})
-    transfer = {"sender": "business", "receiver": "tax", "schedule": ["mon 12:00"], "duration_minutes": 1}
-    call("POST", f"{FIELD}/transfers", transfer, 201)
-    steward = {"name": "Mari", "role": "steward", "agency": "tax"}
-    accounts = [call("POST", "/accounts", steward, 201)["id"] for _ in range(2)]
+    call("POST", f"{FIELD}/transfers", {"sender": "business", "receiver": "tax", **new_timing()}, 201)
 
-    # The end of a token waits for the proposal, and a withdrawal stops it.
-    for id in accounts:
-        for method, status in [("DELETE", 204), ("POST", 201)]:
-            applied = race_proposal(accounts, id + status, lambda _: call(method, f"/accounts/{id}/token", status=status))
-            assert applied["status"] == "applied"
-
-    withdrawn = race_proposal(accounts, 5, lambda path: call("DELETE", f"{path}/consents/tax", status=204))
-    assert withdrawn["code"] == "not_agreed"
-
-    # The end of a token waits for a handover too.
-    for agency, method, status in [("registry", "DELETE", 204), ("business", "POST", 201)]:
-        assert race_handover(agency, method, status)["source"] == agency
-
-    # And for a steward's own change.
-    for method, status, duration in [("DELETE", 204, 99), ("POST", 201, 98)]:
-        path = f"/accounts/{accounts[0]}/token"
-        token = call("POST", path, status=201)["token"]
-        timing = {"schedule": ["mon 12:00"], "duration_minutes": duration}
-        race(lambda: call("PUT", f"{FIELD}/transfers/1", timing, token=token), lambda: call(method, path, status=status))
+    check_ending_waits_for_proposal()
+    check_withdrawal_stops_proposal()
+    check_ending_waits_for_handover()
+    check_ending_waits_for_rescheduling()
 
 
 run(check)

@@ -1,34 +1,19 @@
 #!/usr/bin/env python3
 """Fills a field to every quota in the built server, and asks for its forecast and findings."""
-import time
-
-from client import call, run
-
-COPIES, TRANSFERS, WEEKLY_RUNS = 1000, 2000, 25_000
-WEEK = 7 * 24 * 60
-FIELD = "/fields/address"
-
-
-def timed_get(path):
-    began = time.monotonic()
-    reply = call("GET", path)
-    print(f"{time.monotonic() - began:.2f} s: GET {path}")
-    return reply
+from client import call, run, timed
+from register import COPIES, FIELD, TRANSFERS, WEEK, WEEKLY_RUNS, add_agencies, add_field, timing
 
 
 def add_transfer(sender, receiver, minutes, duration, status=201):
-    days = "mon tue wed thu fri sat sun".split()
-    schedule = [f"{days[m // 1440]} {m // 60 % 24:02}:{m % 60:02}" for m in minutes]
-    body = {"sender": sender, "receiver": receiver, "schedule": schedule, "duration_minutes": duration}
+    body = {"sender": sender, "receiver": receiver, **timing(minutes, duration)}
     return call("POST", f"{FIELD}/transfers", body, status)
 
 
 def fill():
     """Returns the copies, which make one chain. Each passes a value on two minutes after the last."""
     copies = [f"a{n:04}" for n in range(COPIES)]
-    for code in ["source", "spare"] + copies:
-        call("POST", "/agencies", {"code": code, "name": code}, 201)
-    call("POST", "/fields", {"code": "address", "name": "Address", "source": "source"}, 201)
+    add_agencies("source", "spare", *copies)
+    add_field("source")
 
     for n, (sender, receiver) in enumerate(zip(["source"] + copies, copies)):
         call("PUT", f"{FIELD}/copies/{receiver}", {"target_minutes": 2 * WEEK})
@@ -58,22 +43,22 @@ def retry_target(copy):
 
 def check():
     copies = fill()
-    last = timed_get(f"{FIELD}/forecast?corrected_at=2027-01-03T21:59:00Z")["copies"][-1]
+    last = timed("GET", f"{FIELD}/forecast?corrected_at=2027-01-03T21:59:00Z")["copies"][-1]
     assert last["delay_minutes"] == 2 * COPIES, last
-    assert timed_get(f"{FIELD}/findings")["missed_targets"] == []
+    assert timed("GET", f"{FIELD}/findings")["missed_targets"] == []
 
     add_loops(copies)
     assert add_transfer("source", copies[0], [5], 1, 409)["code"] == "over_quota"
     assert call("PUT", f"{FIELD}/copies/spare", {"target_minutes": 1}, 409)["code"] == "over_quota"
-    longer = {"schedule": ["mon 00:00", "mon 00:01"], "duration_minutes": 1}
+    longer = timing([0, 1], 1)
     assert call("PUT", f"{FIELD}/transfers/1", longer, 409)["code"] == "over_quota"
     retry_target(copies[0])
 
-    forecast = timed_get(f"{FIELD}/forecast?corrected_at=2027-01-03T21:59:00Z")
+    forecast = timed("GET", f"{FIELD}/forecast?corrected_at=2027-01-03T21:59:00Z")
     assert all(held["settles_at"] is None for held in forecast["copies"])
-    findings = timed_get(f"{FIELD}/findings?from=2999-12-31T00:00:00Z")
+    findings = timed("GET", f"{FIELD}/findings?from=2999-12-31T00:00:00Z")
     assert len(findings["missed_targets"]) == COPIES and findings["overwrites"]
-    assert len(timed_get("/findings")["items"][0]["missed_targets"]) == COPIES
+    assert len(timed("GET", "/findings")["items"][0]["missed_targets"]) == COPIES
 
 
 run(check)

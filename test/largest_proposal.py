@@ -1,17 +1,11 @@
 #!/usr/bin/env python3
 """Takes a field to every quota by one proposal in the built server, lists a page of such, and hands it over."""
 import json
-import os
-import subprocess
-import time
 
-from client import call, run
+from client import call, run, run_sql, timed
+from register import COPIES, FIELD, TRANSFERS, WEEK, WEEKLY_RUNS, add_account, add_agencies, new_token, timing
 
-COPIES, TRANSFERS, WEEKLY_RUNS, ENTRIES = 1000, 2000, 25_000, 50
-LARGEST_BODY, PAGE, PER_AUTHOR = 655_360, 100, 20
-WEEK = 7 * 24 * 60
-FIELD = "/fields/address"
-PSQL = ["psql", "-Xq", os.environ["DATABASE_URL"], "-c"]
+ENTRIES, LARGEST_BODY, PAGE, PER_AUTHOR = 50, 655_360, 100, 20
 VIEWS = ["forecast?corrected_at=2027-01-03T21:59:00Z", "findings?from=2999-12-31T00:00:00Z"]
 
 # The copies make one chain, and the other transfers send old values back up it. largest.py builds
@@ -28,18 +22,9 @@ from generate_series(1, {TRANSFERS - COPIES - ENTRIES + 1}) n
 """
 
 
-def timed(method, path, *rest, **options):
-    began = time.monotonic()
-    reply = call(method, path, *rest, **options)
-    print(f"{time.monotonic() - began:.2f} s: {method} {path}")
-    return reply
-
-
-def timing(runs):
-    days = "mon tue wed thu fri sat sun".split()
-    minutes = [601 * run % WEEK for run in range(runs)]
-    schedule = [f"{days[m // 1440]} {m // 60 % 24:02}:{m % 60:02}" for m in minutes]
-    return {"schedule": schedule, "duration_minutes": 4 * WEEK}
+def slow_timing(runs):
+    """Spreads that many runs over the week, each as long as a run may be."""
+    return timing([601 * run % WEEK for run in range(runs)], 4 * WEEK)
 
 
 def proposal(weekly_runs=WEEKLY_RUNS, reschedules=1):
@@ -47,8 +32,8 @@ def proposal(weekly_runs=WEEKLY_RUNS, reschedules=1):
     adds = ENTRIES - reschedules
     spare = weekly_runs - (TRANSFERS - ENTRIES + 1)
     runs = [spare // adds + (n < spare % adds) for n in range(adds)]
-    add = [{"sender": f"a{COPIES}", "receiver": f"a{n + 1}", **timing(runs[n])} for n in range(adds)]
-    reschedule = [{"id": COPIES - n, **timing(1)} for n in range(reschedules)]
+    add = [{"sender": f"a{COPIES}", "receiver": f"a{n + 1}", **slow_timing(runs[n])} for n in range(adds)]
+    reschedule = [{"id": COPIES - n, **slow_timing(1)} for n in range(reschedules)]
     return {"title": "Loops", "add": add, "reschedule": reschedule}
 
 
@@ -62,7 +47,7 @@ def hand_over(agency):
 
 
 def check():
-    subprocess.run(PSQL + [FILL], check=True)
+    run_sql(FILL)
     for too_much in [proposal(weekly_runs=WEEKLY_RUNS + 1), proposal(reschedules=0)]:
         assert call("POST", f"{FIELD}/proposals", too_much, 409)["code"] == "over_quota"
 
@@ -73,8 +58,7 @@ def check():
     assert len(made["waiting_for"]) == ENTRIES
 
     for _ in range(PAGE // PER_AUTHOR):
-        account = call("POST", "/accounts", {"name": "Mari", "role": "steward", "agency": "a1"}, 201)
-        steward = call("POST", f"/accounts/{account['id']}/token", status=201)["token"]
+        steward = new_token(add_account("a1"))
         for _ in range(PER_AUTHOR):
             call("POST", f"{FIELD}/proposals", body, 201, token=steward)
     for path in [f"{FIELD}/proposals", "/proposals"]:
@@ -92,14 +76,14 @@ def check():
     assert call("GET", "/proposals")["items"] == []
 
     # Now the field is full on both sides.
-    slower = {"title": "Slower", "reschedule": [{"id": 1, **timing(1)}]}
+    slower = {"title": "Slower", "reschedule": [{"id": 1, **slow_timing(1)}]}
     last = call("POST", f"{FIELD}/proposals", slower, 201)
     timed("GET", f"{FIELD}/proposals/{last['id']}/impact")
-    call("POST", "/agencies", {"code": "registry", "name": "Registry"}, 201)
+    add_agencies("registry")
     hand_over("registry")
 
     # The largest handover has every transfer to change.
-    subprocess.run(PSQL + ["update transfer set sender = 'registry'"], check=True)
+    run_sql("update transfer set sender = 'registry'")
     hand_over("a0")
 
 
