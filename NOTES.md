@@ -62,7 +62,8 @@
   the copy, and so is withdrawing its approval.
 - A receiver changes its own transfers without anyone's consent, even if that harms a copy downstream.
 - A handover is the only way to change a source. It needs no consent, and leaves the old source with
-  no copy. Naming the present source gets 200 even if its quota is full.
+  no copy. Every proposal keeps the senders that it was written with. Naming the present source gets
+  200 even if its quota is full.
 
 ### Proposals and consents
 - Any other change to a field's source, copies, targets, approvals or transfers makes its open

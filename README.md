@@ -1,23 +1,44 @@
 # When Corrections Arrive
 
-An HTTP service that follows the scheduled copies between government registers. It predicts when a
-corrected field reaches each agency, and where old values could return. It keeps schedules and
-targets in Postgres, and never sees the fields' values.
+Government agencies copy data from each other's registers on a schedule, often by way of a third. So
+a corrected business address can take days to reach everyone, and a slow route can even bring the old
+one back. This HTTP service follows those schedules. It predicts when a correction reaches each
+agency, and where an old value could return. It keeps the schedules in Postgres, and never sees the
+data itself.
+
+## The words that it uses
+
+- A **field** is one piece of data, such as the business address. One agency is its authoritative
+  **source**, and that's where a **correction** is made.
+- Any other agency may hold a **copy** of the field. The copy's **target** is the most minutes that a
+  correction should take to **settle** there, which means that it has arrived and stays.
+- A **transfer** fills a copy on a weekly schedule, from the source or from another copy. It goes from
+  a **sender** to a **receiver**, and belongs to the receiver.
+- A **run** is one time that a transfer happens. It reads the sender's value as it begins, and that
+  value **lands** in the receiver's copy once the transfer's duration has passed.
+- A **steward** looks after one agency's fields, copies and transfers.
+- A **coordinator** may act for any agency, and also adds agencies and accounts, and **approves**
+  copies. Only an approved copy may be copied from, and it needs a chain of transfers from the source.
+  Account 1 is the first coordinator, and its token is the setting `ADMIN_TOKEN`.
 
 ## Running it
 
-It needs Postgres 14 or later. Build it with `stet build`, and then:
+It needs Postgres 14 or later. Set `DATABASE_URL` to your database, or leave it unset and
+`with-database` runs one for development. Run these in bash, from the top of the project:
 
-    export ADMIN_TOKEN=$(openssl rand -hex 16)   # the first coordinator's token
-    kit/bin/with-database tmp/main &             # on a development database, or set DATABASE_URL
+    stet build
+    export ADMIN_TOKEN=$(openssl rand -hex 16)
+    kit/bin/with-database tmp/main &
+    curl -s --retry 30 --retry-delay 1 --retry-connrefused 127.0.0.1:8080/healthz   # Wait for it.
 
-It listens on 127.0.0.1:8080, unless you set `HOST` or `PORT`. `/healthz` only says that the server
-is running, and not that it can reach the database. `ADMIN_TOKEN` can't sign in if it ends in a space
-or a newline.
+The server listens on 127.0.0.1:8080, unless you set `HOST` or `PORT`. It won't start without an
+`ADMIN_TOKEN` of at least 16 bytes, and that can't sign in if it ends in a space or a newline.
+`/healthz` only says that the server is running, and not that it can reach the database.
 
 ## An example
 
-The police copy addresses from the business register twice a week, and also from the tax board.
+The police copy addresses from the business register twice a week, and also from the tax board. These
+calls register that on an empty database, and each prints its reply.
 
     call() { curl -sS -X "$1" "127.0.0.1:8080$2" -H "Authorization: Bearer $ADMIN_TOKEN" ${3:+--json "$3"}; echo; }
     call POST /agencies '{"code": "business", "name": "Business Register"}'
@@ -30,17 +51,48 @@ The police copy addresses from the business register twice a week, and also from
     call PUT /fields/address/copies/tax/approval
     call POST /fields/address/transfers '{"sender": "business", "receiver": "police", "schedule": ["mon 12:00", "wed 12:00"], "duration_minutes": 10}'
     call POST /fields/address/transfers '{"sender": "tax", "receiver": "police", "schedule": ["mon 22:00"], "duration_minutes": 240}'
-    call GET '/fields/address/forecast?corrected_at=2027-03-01T09:00:00Z'
-    call GET /findings
 
-The forecast says that a correction made on Monday at 11:00 reaches the police at 12:10. The tax
-board's old address overwrites it on Tuesday at 02:00, so it only settles on Wednesday at 12:10. The
-findings say that the same route can make the police miss their target.
+A **forecast** follows one correction. This one is made on a Monday, at 11:00 in Estonia:
+
+    call GET '/fields/address/forecast?corrected_at=2027-03-01T09:00:00Z'
+
+Here is the reply, with line breaks added:
+
+```json
+{"field": "address", "source": "business", "corrected_at": "2027-03-01T11:00:00+02:00", "copies": [
+  {"agency": "police", "is_approved": false,
+   "first_arrival": {"transfer": 2, "sender": "business",
+     "begins_at": "2027-03-01T12:00:00+02:00", "lands_at": "2027-03-01T12:10:00+02:00"},
+   "settles_at": "2027-03-03T12:10:00+02:00",
+   "delay_minutes": 2950, "target_minutes": 7300, "meets_target": true,
+   "overwrites": [
+     {"corrected_at": "2027-03-01T11:00:00+02:00",
+      "new_value": {"transfer": 2, "sender": "business",
+        "begins_at": "2027-03-01T12:00:00+02:00", "lands_at": "2027-03-01T12:10:00+02:00"},
+      "old_value": {"transfer": 3, "sender": "tax",
+        "begins_at": "2027-03-01T22:00:00+02:00", "lands_at": "2027-03-02T02:00:00+02:00"},
+      "runs": 1}]},
+  {"agency": "tax", "is_approved": true,
+   "first_arrival": {"transfer": 1, "sender": "business",
+     "begins_at": "2027-03-02T02:00:00+02:00", "lands_at": "2027-03-02T02:30:00+02:00"},
+   "settles_at": "2027-03-02T02:30:00+02:00",
+   "delay_minutes": 930, "target_minutes": 11000, "meets_target": true, "overwrites": []}]}
+```
+
+The correction reaches the police at 12:10. The tax board's old address overwrites it on Tuesday at
+02:00, so it only settles on Wednesday at 12:10.
+
+The **findings** give the worst that can happen to a correction in any minute of the coming year.
+Here they list that overwrite, and say that the police can miss their target:
+
+    call GET /fields/address/findings
 
 ## A proposal, from start to end
 
-A proposal shows what a change would do before it's made. Here the tax board's steward proposes that
-the police stop copying from tax, and that tax copies a day earlier. Each of the two has to consent.
+A **proposal** shows what a change to the transfers would do before it's made. It can be applied once
+each agency that receives one of those transfers has given its **consent**. This goes on from the
+example above. The tax board's steward proposes that the police stop copying from tax, and that tax
+copies a day earlier.
 
     as() { local ADMIN_TOKEN=$1; shift; call "$@"; }
     steward() {
@@ -65,8 +117,9 @@ would have had to propose it again.
 
 ## Routes
 
-Every route but `/healthz` needs a bearer token. A steward acts for their own agency, and a
-coordinator for any. A list takes `limit` and `after`, which is the last page's `next`.
+Every route but `/healthz` needs a bearer token, so "anyone" below means anyone who has one. Where the
+table names an agency, its stewards and any coordinator may call the route. A list answers with
+`items` and `next`. It takes a `limit`, and `after`, which is the last page's `next`.
 
 A name in a query or a body that the route doesn't take gets 400, with the `code` `unknown_name` and
 the name in `field`. A route that takes no body accepts an empty one or `{}`, and answers 400 to any
@@ -96,8 +149,9 @@ other. `/healthz` ignores both.
 | `DELETE /fields/:field/proposals/:id` | the same | |
 | `GET /proposals` | anyone | |
 
-Schedules are in Estonian time. Other times are RFC 3339, so write a `+` in a query as `%2B`. A time
-in a query has to be in the years 2000 to 2999 in UTC, even if it came from a finding.
+A schedule is a list of times such as `"mon 02:30"`, on Estonian clocks with summer time. Other times
+are RFC 3339, so write a `+` in a query as `%2B`. A time in a query has to be in the years 2000 to
+2999 in UTC, even if it came from a finding.
 
 - A **forecast** follows one correction. For each copy it has the run of its `first_arrival`, and
   `settles_at`, from when the copy holds it for good. The first is null if that doesn't happen in 69
@@ -142,11 +196,21 @@ After 24 hours, or with no key, a retry is a new write, and can undo a later one
 The one exception is `POST /accounts/:id/token`, which ignores the key, since tokens aren't stored.
 Each retry hands out a new token, and ends the one before.
 
+## Changing `ADMIN_TOKEN`
+
+Account 1's only token is `ADMIN_TOKEN`, so the routes that replace and revoke tokens refuse that
+account with 409 `token_is_setting`. To end its token, change the setting to a new random value, and
+restart every server. Any number of servers can share the database, so you can restart them in turn.
+
+The first to start with the new setting ends the old token's consents for good. A server that still
+has the old setting then answers 409 `old_setting` to a consent by account 1, and to applying a
+proposal that has one. Use a new server for those, or restart the old one if you've called the change
+off. A start that can't open its port ends those consents too, but they can be given again at once.
+
 ## After a leak
 
-For most accounts, `DELETE /accounts/:id/token` ends the token, and `POST` replaces it. Account 1's
-only token is `ADMIN_TOKEN`, so both routes refuse it with 409 `token_is_setting`. To end that one,
-change the setting to a new random value, and restart every server.
+`DELETE /accounts/:id/token` revokes an account's token, and `POST` replaces it. If it's
+`ADMIN_TOKEN` that has leaked, change it as above.
 
 Once a revocation or a replacement is answered, nothing that was sent with the old token changes
 anything, so you can trust what you then look at.
@@ -161,22 +225,21 @@ other, even one that you've just revoked. So if one of those leaks:
 
 Each consent that those tokens gave lapses, so open proposals need them again.
 
-Starting a server with another `ADMIN_TOKEN` ends the old one's consents for good. A server that still
-has the old setting then answers 409 `old_setting` to a consent by account 1, and to applying a
-proposal that has one. Use a new server for those, or restart the old one if you've called the change
-off. A start that can't open its port ends those consents too, but they can be given again at once.
-
 ## Limits
 
+- The code of an agency or a field has 1 to 64 lower-case letters, digits or hyphens. A name has 1 to
+  200 characters.
+- A page has up to 100 items, or 10 in `GET /findings`. That's also the default `limit`, and a larger
+  one gets 400.
 - An agency may be the source of 10,000 fields, counting those that were handed over to it.
-- A run may take 4 weeks, and a target may be 52.
+- A run may take from 1 minute to 4 weeks (40,320 minutes), and a target may be up to 52 weeks.
 - A field may have 1,000 copies, 2,000 transfers and 25,000 runs a week, and its findings then take
   a few seconds and 100 to 150 MB.
 - Agencies share a field's quotas, and a copy counts before it's approved. So one steward can use
   them up, until a coordinator removes a transfer.
 - An account may have 20 unapplied proposals on a field. A proposal's body may be 640 KiB, which has
   room for all of a field's runs. A page of 100 such proposals holds up one core for about a second.
-- Applied proposals have no quota, and only the body's size limits a title.
+- Applied proposals have no quota. A title can't be empty, and only the body's size limits it.
 - A forecast, findings or an impact that takes over 30 seconds gets 504. A page of `GET /findings`
   shares one such limit, so ask for a smaller `limit` after a 504.
 - There's no rate limit. A caller who asks for a full field's findings dozens of times at once can
@@ -188,7 +251,7 @@ Each proof covers one step. The code that hands one step's answer to the next is
 whole forecast or preview isn't proved. Nor is the SQL: that it reads and writes the right rows is
 only tested.
 
-Proved of forecasts and findings, for every input:
+These things are proved of forecasts and findings, for every input:
 - Each run that's followed lands exactly once, in its transfer's receiver, and delivers what the
   sender held in the minute before it began. A copy holds what landed last. When the runs begin and
   land is only tested.
@@ -201,8 +264,8 @@ Proved of forecasts and findings, for every input:
 - Once the server finds no old value left in a copy or upstream of it, none can land there later.
   That it follows the runs for long enough is only tested.
 
-Proved of changes:
-- The lineage check passes exactly when no transfer writes to the source, each reads from the source
+These are proved of changes:
+- The check of a field's lineage passes exactly when no transfer writes to the source, each reads from the source
   or an approved copy, and every approved copy has a chain of transfers from the source.
 - Every handover, and every change to a field's copies or transfers, is followed by that check on the
   same field, against the source that it then has. That a change which fails it is undone is only
@@ -210,7 +273,7 @@ Proved of changes:
 - The permission checks let a steward act only for their own agency, and apply or delete only their
   own proposals. Knowing who the caller is, and that each route makes the right check, is only tested.
 
-Proved of proposals:
+These are proved of proposals:
 - Working out a proposal's result adds, removes and reschedules the transfers that it names, and
   keeps every other as it was. That the previews follow each of those transfers once, and that
   applying saves the same ones, is only tested.
@@ -219,43 +282,22 @@ Proved of proposals:
 - Applying changes transfers only if the proposal was found open, and only on behalf of agencies
   whose consent to it was found. Finding which consents stand is only tested.
 
-Only tested:
-- Turning schedules into runs. It's compared with a calendar of the tests' own, at every change of
-  the clocks from 2002 to 3002, and with a minute-by-minute model.
-- That a copy with an old value still upstream keeps a correction for good, if a whole year brought
-  it only recent values. src/horizon.stet gives the reason, and rule 5 rests on it for such a copy.
-- Putting the proved parts together, and building the replies. For generated fields, every part of
-  the forecast and the findings is compared with a model that follows all the runs for eight years,
-  and each finding with the forecast for its `corrected_at`.
-- That each valid change is accepted and no other, and the rows that it leaves. Generated sequences
-  of changes are compared with a model, and the saved rows are traced back after each. Changes that
-  are made at once have to end as some order of them does. Each quota is tried at its limit.
-- That each route asks for the right agency or role. Every route is tried as another agency's
-  steward.
-- That a route refuses what it doesn't take, and then saves nothing and leaves the key unused. Every
-  route is sent other routes' names, and bodies of each kind.
-- That nothing sent with a token changes anything once its revocation or replacement is answered.
-  Every route that writes is tried with its body still on its way, and held up by a lock. A script
-  also races a write against the end of its token, 1,000 times.
-- That such a token never signs in again. Every token is tried after each of a generated sequence of
-  replacements, revocations and changes of `ADMIN_TOKEN`.
-- That a repeat with its key changes nothing. Every route that writes is repeated after each later
-  write, including the one that undoes it, and as its removed field is made again. The 24 hours are
-  tried on a copy and on a transfer.
-- That applying saves just what was previewed, whole and once, and that nothing else about a
-  proposal changes a forecast or a finding. Generated sequences of proposals, consents, new tokens
-  and other changes are compared with a model, and those made at once have to end as some order of
-  them does. Impacts are compared with the model that follows all the runs.
-- That a proposal isn't applied after a consent is said to have ended. A script holds one up on a
-  lock, and then withdraws the consent or ends a token.
-- That a lapsed consent doesn't come back. One that's given with `ADMIN_TOKEN` is followed through
-  generated starts, stops and failed starts of two servers, with either of two settings.
-- That each kind of change outdates a field's proposals, and that a write which changes nothing
-  doesn't. Triggers do that, so it covers a write made directly in SQL too.
-- That a handover moves no arrival. Forecasts and findings are compared before and after, for
-  generated fields and for the largest.
-- That a handover takes effect whole, or changes nothing. It's tried with each refusal, under
-  simulated faults, and at once with rival changes and proposals.
+The rest is only tested:
+- **Times.** Turning schedules into runs is compared with a calendar of the tests' own, at every
+  change of the clocks from 2002 to 3002.
+- **Whole answers.** For generated fields, forecasts, findings and impacts are compared with a model
+  that follows every run for eight years.
+- **Copies behind a loop.** A copy with an old value still upstream is taken to keep a correction for
+  good, if a whole year brought it only recent values. src/horizon.stet gives the reason, and rule 5
+  in NOTES.md rests on it for such a copy.
+- **Changes.** Generated sequences of changes, handovers, proposals and consents are compared with a
+  model, and those made at once have to end as some order of them does. That tests which are
+  accepted, that each takes effect whole, that a handover moves no arrival, and that applying saves
+  what was previewed. Each quota is tried at its limit.
+- **Every route.** Each is tried as another agency's steward, and with names and bodies that it
+  doesn't take. Each that writes is repeated with its key.
+- **Tokens and consents that end.** Tests try to sign in, write and apply proposals as and after they
+  end, and follow a consent through changes of `ADMIN_TOKEN` on two servers.
 
 The database also refuses a stored token for account 1, and any copy or transfer that would write
 over a source. But a write made directly in SQL could leave an approved copy untraced. That runs are
