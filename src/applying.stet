@@ -4,10 +4,11 @@ import server/http
 import ./access { Agreement, Editor, Login }
 import ./changes { Changes }
 import ./inputs { Code }
+import ./lineage { Link }
 import ./network
 import ./proposals { ProposalView }
 import ./strict_verbs { StrictVerbs }
-import ./transfers
+import ./transfers { Transfer }
 
 pub fn add_routes(edit router: http.Router<Login>) {
   router.change("POST /fields/:field/proposals/:id/apply", apply)
@@ -55,6 +56,8 @@ fn make(edit tx: Tx, field: Code, proposed: Changes, agreement: Agreement) {
   }
 
   for new in proposed.add {
-    transfers.insert(edit tx, agreement.act_for(new.receiver), field, new)
+    Transfer { id, sender, receiver, schedule, duration_minutes } = new
+    (mandate, ends) = (agreement.act_for(receiver), Link { sender, receiver })
+    tx.execute(transfers.insertion(mandate, field, id, ends, schedule, duration_minutes))
   }
 }

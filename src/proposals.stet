@@ -13,7 +13,7 @@ import ./fields
 import ./inputs { Code, Paging }
 import ./network
 import ./strict_verbs { StrictVerbs }
-import ./transfers { NewTransfer }
+import ./transfers { NewTransfer, Transfer }
 
 pub fn add_routes(edit router: http.Router<Login>) {
   // A page of the largest proposals takes about a second to read and write.
@@ -188,7 +188,7 @@ fn judge(edit tx: Tx, field: Code, new: NewProposal) -> (Changes, List<Text>) {
 
   for entry in new.add { transfers.check_ends(edit tx, field, entry) }
   proposed = Changes {
-    add: new.add.map(entry => transfers.with_new_id(edit tx, entry)),
+    add: new.add.map(entry => with_new_id(edit tx, entry)),
     reschedule: new.reschedule,
     remove: new.remove,
   }
@@ -197,6 +197,17 @@ fn judge(edit tx: Tx, field: Code, new: NewProposal) -> (Changes, List<Text>) {
   after.check_lineage()
   transfers.check_quotas_of(after.transfers)
   (proposed, proposed.receivers(before.transfers).keys())
+}
+
+// The id is taken from the transfers' own sequence, so that no other transfer gets it.
+fn with_new_id(edit tx: Tx, new: NewTransfer) -> Transfer {
+  Transfer {
+    id: row.required(tx.execute_one<Id<Transfers>>("select nextval('transfer_id_seq')")),
+    sender: new.sender,
+    receiver: new.receiver,
+    schedule: new.schedule,
+    duration_minutes: new.duration_minutes,
+  }
 }
 
 fn remove_proposal(editor: Editor, edit tx: Tx, field: Code, id: Int) {

@@ -53,10 +53,17 @@ pub data NewTransfer is Json {
 fn add_transfer(editor: Editor, edit tx: Tx, field: Code, new: NewTransfer) -> Created<Transfer> {
   mandate = editor.act_for(new.receiver)
   check_ends(edit tx, field, new)
-  added = with_new_id(edit tx, new)
-  network.change(edit tx, field, (same, changing) => insert(edit same, mandate, changing, added))
+  NewTransfer { sender, receiver, schedule, duration_minutes } = new
+  ends = Link { sender, receiver }
+  id = network.change(edit tx, field, (same, changing) => {
+    statement = insertion<sql.Returning<Id<Transfers>>>(
+      mandate, changing, none, ends, schedule, duration_minutes,
+    )
+    row.required(same.execute_one(statement))
+  })
+
   check_quotas(edit tx, field)
-  Created(added)
+  Created(Transfer { id, sender, receiver, schedule, duration_minutes })
 }
 
 data Timing is Json { schedule: Schedule, duration_minutes: DurationMinutes }
@@ -87,23 +94,21 @@ pub fn ends_of(edit tx: Tx, field: Code, id: Int) -> Link {
   )
 }
 
-// The id is taken from the table's own sequence, so that no other transfer gets it, however much
-// later this one is inserted.
-pub fn with_new_id(edit tx: Tx, new: NewTransfer) -> Transfer {
-  Transfer {
-    id: row.required(tx.execute_one<Id<Transfers>>("select nextval('transfer_id_seq')")),
-    sender: new.sender,
-    receiver: new.receiver,
-    schedule: new.schedule,
-    duration_minutes: new.duration_minutes,
-  }
-}
-
-pub fn insert(edit tx: Tx, mandate: Mandate, field: Code, new: Transfer) {
-  tx.execute("""
+// A proposed transfer already has its id, and any other gets the next. This returns the statement,
+// so that a caller who doesn't need the row back can queue it and not wait.
+pub fn insertion<R: Row>(
+  mandate: Mandate,
+  field: Code,
+  id: Id<Transfers>?,
+  ends: Link,
+  schedule: [WeeklyTime],
+  duration_minutes: DurationMinutes,
+) -> sql.Statement<R> {
+  """
     insert into {access.transfers_to(mandate, field)} (id, field, sender, receiver, schedule, duration_minutes)
-    values ({new.id}, {field}, {new.sender}, {new.receiver}, {new.schedule}::text[], {new.duration_minutes})
-    """)
+    values (coalesce({id}, nextval('transfer_id_seq')), {field}, {ends.sender}, {ends.receiver}, {schedule}::text[], {duration_minutes})
+    returning id
+    """
 }
 
 pub fn update(
